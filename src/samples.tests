@@ -1,5 +1,6 @@
 // Short ways to write the tests' data.
 import ./attempts { Attempt, Grade }
+import ./history { History }
 
 // This is when a simulated machine starts: 2027-03-01 at 09:00 UTC.
 pub fn now() -> Moment { Moment.from_seconds(1_803_891_600) }
@@ -8,4 +9,13 @@ pub fn days(count: Int) -> Duration { 24h * count }
 
 pub fn tried(exercise: Str, ago: Duration, grade: Grade, hints: Size = 0) -> Attempt {
   Attempt { exercise, at: now() - ago, answer: "{grade} answer", grade, hints }
+}
+
+pub fn history_of(newest_first: [Attempt]) -> History {
+  var past = History()
+  for attempt in newest_first {
+    past.add(attempt) catch _ { panic("the sample is out of order") }
+  }
+
+  past
 }

@@ -1,0 +1,77 @@
+// The part of a student's past that has been read, with one piece of evidence for each exercise.
+import ./attempts { Attempt, ExerciseId, Outcome }
+
+// An exercise's last sitting is its latest graded try, and the tries up to this long before it.
+pub const sitting = 12h
+
+// What the last sitting at an exercise showed. The worst try stands for it, so that guessing until
+// the answer is right earns nothing.
+pub data Evidence {
+  exercise: ExerciseId,
+  last_tried: Moment,
+  tries: Int,
+  outcome: Outcome,
+  answer: Text,  // the first answer with that outcome, since the later ones are often guesses
+}
+
+pub fn Evidence.is_recent(self, since: Moment) -> Bool { @last_tried >= since }
+
+pub type History {
+  pub readonly evidence: Map<ExerciseId, Evidence> = Map(),  // newest first
+  pub readonly seen: Set<ExerciseId> = Set(),                // includes voided exercises
+  read_back_to: Moment? = none,
+}
+  claim every id, piece in @evidence { piece.exercise == id and @seen.has(id) }
+
+pub data OutOfOrder {}
+
+pub fn History.new() -> History { History {} }
+
+// Attempts have to be added newest first.
+pub fn History.add(edit self, attempt: Attempt) {
+  claim fails == (old @read_back_to is some(oldest) and attempt.at > oldest)
+  claim if succeeds { @seen.has(attempt.exercise) }
+
+  // Only the first graded try at an exercise adds a piece of evidence.
+  claim if succeeds {
+    is_new = attempt.outcome() is not none and not (old @evidence).has(attempt.exercise)
+    @evidence.size == old @evidence.size + if is_new { 1 } else { 0 }
+  }
+
+  // Reading another try never makes an exercise look better.
+  claim every id, before in old @evidence {
+    @evidence.get(id) is some(after) and after.outcome.credit <= before.outcome.credit
+  }
+
+  if @read_back_to is some(oldest) and attempt.at > oldest { fail OutOfOrder {} }
+  @read_back_to = attempt.at
+  @seen.add(attempt.exercise)
+
+  outcome = attempt.outcome() else return
+  Attempt { exercise, at, answer, .. } = attempt
+  edit piece = @evidence.get_or_insert(exercise, Evidence {
+    exercise,
+    last_tried: at,
+    tries: 0,
+    outcome,
+    answer,
+  })
+
+  if at < piece.last_tried - sitting { return }
+
+  piece.tries += 1
+  if outcome.credit <= piece.outcome.credit {
+    piece.outcome = outcome
+    piece.answer = answer
+  }
+}
+
+// Whether every sitting that ended at or after this time has been read to its start. A page can end
+// in the middle of one, with the right answer on this side and the wrong ones on the other.
+pub fn History.has_sittings_since(self, time: Moment) -> Bool {
+  @read_back_to is some(oldest) and oldest < time - sitting
+}
+
+pub fn History.recent(self, since: Moment) -> List<Evidence> {
+  @evidence.values().filter(piece => piece.is_recent(since))
+}

@@ -1,0 +1,51 @@
+import ./samples { days, history_of, now, tried }
+
+test "guessing until the answer is right is one mistake, shown by its first answer" {
+  first = Attempt { ..tried("a", 3m, :wrong), answer: "first" }
+  expect history_of([tried("a", 1m, :correct), tried("a", 2m, :wrong), first]).evidence.values()
+    == [
+      Evidence {
+        exercise: "a",
+        last_tried: now() - 1m,
+        tries: 3,
+        outcome: :missed,
+        answer: "first",
+      },
+    ]
+}
+
+test "answering again doesn't wash out a hint" {
+  past = history_of([tried("a", 1m, :correct), tried("a", 2m, :correct, hints: 1)])
+  expect past.evidence["a"].outcome == :hinted
+}
+
+test "only the last sitting counts" {
+  solved = tried("a", 1h, :correct)
+  expect history_of([solved, tried("a", 13h, :wrong)]).evidence["a"].outcome == :missed
+  expect history_of([solved, tried("a", 13h + 1s, :wrong)]).evidence["a"].outcome == :unaided
+}
+
+test "a voided question was seen, but isn't evidence" {
+  past = history_of([tried("a", 1h, :void)])
+  expect past.evidence.is_empty() and past.seen.has("a")
+}
+
+test "attempts may tie, but not get newer" {
+  var past = history_of([tried("a", 2h, :wrong), tried("b", 2h, :wrong)])
+  expect past.add(tried("c", 1h, :wrong)) fails OutOfOrder {}
+}
+
+test "a sitting isn't whole until something before its start has been read" {
+  expect not History().has_sittings_since(now())
+  expect not history_of([tried("a", 12h, :wrong)]).has_sittings_since(now())
+  expect history_of([tried("a", 12h + 1s, :void)]).has_sittings_since(now())
+}
+
+test "recent work includes the very start of the period, and dates in the future" {
+  past = history_of([
+    tried("future", days(-9999), :wrong),
+    tried("edge", days(14), :wrong),
+    tried("old", days(14) + 1s, :wrong),
+  ])
+  expect past.recent(now() - days(14)).map(piece => piece.exercise) == ["future", "edge"]
+}

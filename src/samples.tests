@@ -1,6 +1,7 @@
 // Short ways to write the tests' data.
 import ./attempts { Attempt, Grade }
 import ./history { History }
+import ./skills { Exercise, Skill, SkillId }
 
 // This is when a simulated machine starts: 2027-03-01 at 09:00 UTC.
 pub fn now() -> Moment { Moment.from_seconds(1_803_891_600) }
@@ -18,4 +19,14 @@ pub fn history_of(newest_first: [Attempt]) -> History {
   }
 
   past
+}
+
+pub fn exercise_on(id: Str, skills: [SkillId]) -> Exercise {
+  Exercise { id, prompt: "Solve {id}", skills }
+}
+
+// The skill "a" has the exercises "a1" to "a6".
+pub fn skill_of(id: Str, prerequisites: [SkillId] = []) -> Skill {
+  exercises = List.filled_by(6, index => exercise_on("{id}{index + 1}", [id]))
+  Skill { id, name: id.upper_ascii(), prerequisites, exercises }
 }

@@ -1,0 +1,90 @@
+// Chooses the evidence that a skill is judged on, and judges it.
+import ./attempts { ExerciseId }
+import ./history { Evidence, History }
+import ./skills { Skill }
+
+pub const min_exercises = 3
+const pass_percent = 60
+
+pub type Standing = untested | weak | solid
+
+pub type Assessment {
+  pub readonly evidence: Map<ExerciseId, Evidence>,
+  pub readonly standing: Standing,
+}
+  // No exercise counts twice.
+  claim every id, piece in @evidence { piece.exercise == id }
+  // Too little evidence is called untested, and never weak.
+  claim (@standing == :untested) == (@evidence.size < 3)
+
+fn total_credit(evidence: [Evidence]) -> Int { evidence.sum(piece => piece.outcome.credit) }
+
+fn judge(evidence: [Evidence]) -> Standing {
+  claim (result == :untested) == (evidence.size < 3)
+  claim (result == :weak)
+    == (evidence.size >= 3 and evidence.sum(piece => piece.outcome.credit) < 60 * evidence.size)
+
+  // A student who solves everything without help is never called weak.
+  claim if evidence.all(piece => piece.outcome == :unaided) { result != :weak }
+
+  if evidence.size < min_exercises { return :untested }
+  if total_credit(evidence) < pass_percent * evidence.size { :weak } else { :solid }
+}
+
+// Judges a skill on all of its recent exercises. If those are too few, the newest of its older ones
+// make up the number.
+pub fn assess(skill: Skill, past: History, since: Moment) -> Assessment {
+  // The evidence is the student's own work on this skill.
+  claim every id, piece in result.evidence {
+    past.evidence.get(id) == piece and skill.exercises.any(exercise => exercise.id == id)
+  }
+
+  // Work is left out only if it's old, and there's enough without it.
+  claim every exercise in skill.exercises {
+    if past.evidence.get(exercise.id) is some(piece) and not result.evidence.has(exercise.id) {
+      piece.last_tried < since and result.evidence.size >= 3
+    }
+  }
+
+  newest_first =
+    skill.exercises.filter_map(exercise => past.evidence.position(exercise.id)).sorted()
+  prove every exercise in skill.exercises {
+    if past.evidence.position(exercise.id) is some(position) { newest_first.has(position) }
+  }
+
+  var evidence = Map<ExerciseId, Evidence>()
+  for at, position in newest_first {
+    invariant every done in newest_first[..at] {
+      evidence.has(past.evidence.key_at(done))
+        or (past.evidence.value_at(done).last_tried < since and evidence.size >= 3)
+    }
+
+    piece = past.evidence.value_at(position)
+    if piece.is_recent(since) or evidence.size < min_exercises { evidence[piece.exercise] = piece }
+  }
+
+  Assessment { standing: judge(evidence.values()), evidence }
+}
+
+// Rounds down, so that a weak skill never shows the pass mark.
+pub fn Assessment.percent(self) -> Int {
+  require @standing != :untested
+
+  total_credit(@evidence.values()) / @evidence.size
+}
+
+// Whether reading further back could change the skill's assessment. The list of attempted exercises
+// tells us when there's nothing more to find, which saves reading a whole history for a skill that
+// the student never practiced.
+pub fn needs_older_attempts(
+  skill: Skill,
+  past: History,
+  since: Moment,
+  attempted: Set<ExerciseId>,
+) -> Bool {
+  so_far = assess(skill, past, since)
+  has_unread =
+    skill.exercises.any(exercise => attempted.has(exercise.id) and not past.seen.has(exercise.id))
+  has_cut_sitting = so_far.evidence.any((_, piece) => not past.has_sittings_since(piece.last_tried))
+  (so_far.standing == :untested and has_unread) or has_cut_sitting
+}

@@ -1,0 +1,14 @@
+// The curriculum's skills and exercises.
+import json { Json }
+import ./attempts { ExerciseId }
+
+pub type SkillId = Text where not it.is_empty(), "can't be empty"
+
+pub data Exercise is Json { id: ExerciseId, prompt: Text, skills: List<SkillId> }
+
+pub data Skill is Json {
+  id: SkillId,
+  name: Text,
+  prerequisites: List<SkillId>,
+  exercises: List<Exercise>,
+}

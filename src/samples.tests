@@ -2,6 +2,7 @@
 import ./attempts { Attempt, Grade }
 import ./history { History }
 import ./skills { Exercise, Skill, SkillId }
+import ./survey { Survey, Work }
 
 // This is when a simulated machine starts: 2027-03-01 at 09:00 UTC.
 pub fn now() -> Moment { Moment.from_seconds(1_803_891_600) }
@@ -29,4 +30,23 @@ pub fn exercise_on(id: Str, skills: [SkillId]) -> Exercise {
 pub fn skill_of(id: Str, prerequisites: [SkillId] = []) -> Skill {
   exercises = List.filled_by(6, index => exercise_on("{id}{index + 1}", [id]))
   Skill { id, name: id.upper_ascii(), prerequisites, exercises }
+}
+
+// Here an exercise's only skill is the first letter of its id.
+pub fn survey_of(map: [Skill], newest_first: [Attempt]) -> Survey {
+  past = history_of(newest_first)
+  since = now() - days(14)
+  recent = past.recent(since).map(evidence => Work {
+    exercise: exercise_on(evidence.exercise, [evidence.exercise.first_bytes(1)]),
+    evidence,
+  })
+
+  Survey {
+    since,
+    attempted: past.seen,
+    past,
+    recent,
+    unmapped: [],
+    skills: Map.of(map, skill => (skill.id, skill)),
+  }
 }

@@ -1,0 +1,45 @@
+// All that's known about a student, joined to the part of the curriculum that it touches.
+import graph
+import ./attempts { ExerciseId }
+import ./history { Evidence, History }
+import ./skills { Exercise, Skill, SkillId }
+
+// An exercise, and how it went.
+pub data Work { exercise: Exercise, evidence: Evidence }
+
+pub fn Work.is_mistake(self) -> Bool { @evidence.outcome == :missed }
+
+pub data Survey {
+  since: Moment,  // when the recent period began
+  past: History,
+  attempted: Set<ExerciseId>,   // the full list, however far back `past` goes
+  recent: List<Work>,           // newest first
+  unmapped: List<ExerciseId>,   // recent exercises that the curriculum doesn't know
+  skills: Map<SkillId, Skill>,  // those of the recent mistakes, and all of their prerequisites
+}
+
+// Returns these skills and all that they build on, directly or not.
+pub fn Survey.with_prerequisites(self, ids: [SkillId]) -> Set<SkillId> {
+  graph.reachable(ids, id => @skills[id].prerequisites)
+}
+
+// Picks exercises to check a skill with. Those that involve the fewest skills come first, since a
+// mistake on one says the most.
+pub fn Survey.unseen_exercises(self, skill: Skill, count: Size) -> List<Exercise> {
+  claim every exercise in result {
+    skill.exercises.has(exercise)
+      and not @attempted.has(exercise.id)
+      and not @past.seen.has(exercise.id)
+  }
+
+  var picked = List<Exercise>()
+  for exercise in skill.exercises.sorted_by(each => each.skills.size) {
+    if picked.size == count { break }
+
+    // The history is asked too, in case the service's list lags behind its attempts.
+    is_seen = @attempted.has(exercise.id) or @past.seen.has(exercise.id)
+    if not is_seen and not picked.any(other => other.id == exercise.id) { picked.push(exercise) }
+  }
+
+  picked
+}

@@ -1,24 +1,15 @@
 import ./attempts { Attempt }
-import ./samples { days, history_of, now, skill_of, tried }
+import ./samples { days, history_of, marked, now, skill_of, tried }
 
 fn since() -> Moment { now() - days(14) }
 
 fn assessed(tries: [Attempt]) -> Assessment { assess(skill_of("a"), history_of(tries), since()) }
 
-// Each mark is a recent exercise: x was missed, h was hinted, and + was solved unaided.
-fn marked(marks: Str) -> List<Attempt> {
-  List.filled_by(marks.size, at => match marks[at] {
-    'x' => tried("a{at + 1}", 1h, :wrong)
-    'h' => tried("a{at + 1}", 1h, :correct, hints: 1)
-    else => tried("a{at + 1}", 1h, :correct)
-  })
-}
-
 test "a skill is weak below 60%, on at least three exercises" {
-  expect assessed(marked(each("", "x", "xx", "++"))).standing == :untested
-  expect assessed(marked(each("xxx", "xx+", "xh+", "hhh", "xx++"))).standing == :weak
-  expect assessed(marked(each("x++", "hh+", "xx+++"))).standing == :solid
-  expect assessed(marked("x++")).percent() == 66
+  expect assessed(marked("a", each("", "x", "xx", "++"))).standing == :untested
+  expect assessed(marked("a", each("xxx", "xx+", "xh+", "hhh", "xx++"))).standing == :weak
+  expect assessed(marked("a", each("x++", "hh+", "xx+++"))).standing == :solid
+  expect assessed(marked("a", "x++")).percent() == 66
 }
 
 test "fifty misses at two exercises leave a skill untested" {
@@ -28,7 +19,7 @@ test "fifty misses at two exercises leave a skill untested" {
 
 test "an exercise that a skill lists three times counts once" {
   skill = Skill { ..skill_of("a"), exercises: List.filled(3, samples.exercise_on("a1", ["a"])) }
-  expect assess(skill, history_of(marked("x")), since()).standing == :untested
+  expect assess(skill, history_of(marked("a", "x")), since()).standing == :untested
 }
 
 test "old work only makes up the number, newest first" {
@@ -37,8 +28,8 @@ test "old work only makes up the number, newest first" {
     tried("a4", days(30), :wrong),
     tried("a5", days(30), :wrong),
   ]
-  expect assessed(marked("+") + older).evidence.keys() == ["a1", "a6", "a4"]
-  expect assessed(marked("+++") + older).evidence.keys() == ["a1", "a2", "a3"]
+  expect assessed(marked("a", "+") + older).evidence.keys() == ["a1", "a6", "a4"]
+  expect assessed(marked("a", "+++") + older).evidence.keys() == ["a1", "a2", "a3"]
 }
 
 // The history has been read back to 20 days ago.
@@ -48,13 +39,13 @@ fn needs_older(tries: List<Attempt>, attempted: [ExerciseId]) -> Bool {
 }
 
 test "older attempts are needed only if there's too little evidence, and more to find" {
-  expect needs_older(marked("xx"), ["a1", "a2", "a6"])
-  expect not needs_older(marked("xx"), ["a1", "a2", "b1"])
-  expect not needs_older(marked("xxx"), ["a1", "a2", "a3", "a6"])
+  expect needs_older(marked("a", "xx"), ["a1", "a2", "a6"])
+  expect not needs_older(marked("a", "xx"), ["a1", "a2", "b1"])
+  expect not needs_older(marked("a", "xxx"), ["a1", "a2", "a3", "a6"])
   expect not needs_older([tried("a1", 1h, :void)], ["a1"])
 }
 
 test "an old exercise that makes up the number is read to the start of its sitting" {
-  expect needs_older(marked("x+") + [tried("a3", days(20), :correct)], ["a1", "a2", "a3"])
-  expect not needs_older(marked("x+") + [tried("a3", days(19), :correct)], ["a1", "a2", "a3"])
+  expect needs_older(marked("a", "x+") + [tried("a3", days(20), :correct)], ["a1", "a2", "a3"])
+  expect not needs_older(marked("a", "x+") + [tried("a3", days(19), :correct)], ["a1", "a2", "a3"])
 }

@@ -50,3 +50,12 @@ pub fn survey_of(map: [Skill], newest_first: [Attempt]) -> Survey {
     skills: Map.of(map, skill => (skill.id, skill)),
   }
 }
+
+// Recent attempts at a skill's first exercises: x was missed, h hinted, and + solved unaided.
+pub fn marked(skill: Str, marks: Str) -> List<Attempt> {
+  List.filled_by(marks.size, at => match marks[at] {
+    'x' => tried("{skill}{at + 1}", 1h, :wrong)
+    'h' => tried("{skill}{at + 1}", 1h, :correct, hints: 1)
+    else => tried("{skill}{at + 1}", 1h, :correct)
+  })
+}

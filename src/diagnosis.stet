@@ -1,0 +1,110 @@
+// Finds the earliest weak skills that could explain the recent mistakes.
+import ./assessment { Assessment, assess }
+import ./skills { Exercise, Skill, SkillId }
+import ./survey { Survey, Work }
+
+const max_examples = 2
+const max_checks = 3
+
+// What's known of one skill that could explain a recent mistake.
+pub data Finding {
+  id: SkillId,
+  name: Text,
+  assessment: Assessment,
+  rests_on: Set<SkillId>,      // the skill itself, and all that it builds on
+  explains: Int,               // how many recent mistakes need it, directly or not
+  own_mistakes: List<Work>,    // examples from its own evidence
+  later_mistakes: List<Work>,  // recent examples from the skills that build on it
+  checks: List<Exercise>,
+}
+
+// Skills in a cycle of prerequisites are equally early, or none of them could ever be a gap.
+pub fn Finding.comes_before(self, other: Finding) -> Bool {
+  other.rests_on.has(@id) and not @rests_on.has(other.id)
+}
+
+pub data Diagnosis {
+  gaps: List<Finding>,
+  also_weak: List<Finding>,
+  untested: List<Finding>,
+  solid: List<Finding>,
+}
+
+// The skill is judged on this student's own work on it, and checked with unattempted exercises.
+spec fn is_sound(finding: Finding, known: Survey) -> Bool {
+  is_own_work = every id, piece in finding.assessment.evidence {
+    known.past.evidence.get(id) == piece
+      and known.skills.get(finding.id) is some(skill)
+      and skill.exercises.any(exercise => exercise.id == id)
+  }
+
+  is_own_work and every exercise in finding.checks { not known.attempted.has(exercise.id) }
+}
+
+// In each list, the skills that could explain the most mistakes come first.
+pub fn diagnose(known: Survey) -> Diagnosis {
+  claim every finding in result.gaps + result.also_weak {
+    is_sound(finding, known) and finding.assessment.evidence.size >= 3
+  }
+
+  claim every finding in result.untested {
+    is_sound(finding, known) and finding.assessment.evidence.size < 3
+  }
+
+  findings = suspects(known).sorted_by(finding => (-finding.explains, finding.id[..]))
+  weak = findings.filter(finding => finding.assessment.standing == :weak)
+  Diagnosis {
+    gaps: weak.filter(finding => is_earliest(finding, weak)),
+    also_weak: weak.filter(finding => not is_earliest(finding, weak)),
+    untested: findings.filter(finding => finding.assessment.standing == :untested),
+    solid: findings.filter(finding => finding.assessment.standing == :solid),
+  }
+}
+
+fn is_earliest(finding: Finding, weak: [Finding]) -> Bool {
+  not weak.any(other => other.comes_before(finding))
+}
+
+fn suspects(known: Survey) -> List<Finding> {
+  claim every finding in result { is_sound(finding, known) }
+
+  mistakes = known.recent.filter(work => work.is_mistake())
+  needs = mistakes.map(mistake => known.with_prerequisites(mistake.exercise.skills))
+
+  var findings = List<Finding>()
+  for id, skill in known.skills {
+    var explains = 0, later_mistakes = List<Work>()
+    for at, mistake in mistakes {
+      if not needs[at].has(id) { continue }
+      explains += 1
+      is_later = not mistake.exercise.skills.has(id)
+      if is_later and later_mistakes.size < max_examples { later_mistakes.push(mistake) }
+    }
+
+    if explains == 0 { continue }
+
+    assessed = assess(skill, known.past, known.since)
+    findings.push(Finding {
+      id,
+      name: skill.name,
+      rests_on: known.with_prerequisites([id]),
+      explains,
+      own_mistakes: examples(skill, assessed),
+      later_mistakes,
+      checks: known.unseen_exercises(skill, max_checks),
+      assessment: assessed,
+    })
+  }
+
+  findings
+}
+
+// Returns the newest of the mistakes that a skill was judged on.
+fn examples(skill: Skill, assessed: Assessment) -> List<Work> {
+  missed = assessed.evidence.values().filter(piece => piece.outcome == :missed)
+  missed.first_items(max_examples).map(evidence => {
+    exercise = skill.exercises.first_where(listed => listed.id == evidence.exercise)
+      else panic("a skill is judged only on its own exercises")
+    Work { exercise, evidence }
+  })
+}

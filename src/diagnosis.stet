@@ -3,7 +3,7 @@ import ./assessment { Assessment, assess }
 import ./skills { Exercise, Skill, SkillId }
 import ./survey { Survey, Work }
 
-const max_examples = 2
+pub const max_examples = 2
 const max_checks = 3
 
 // What's known of one skill that could explain a recent mistake.
@@ -28,6 +28,7 @@ pub data Diagnosis {
   also_weak: List<Finding>,
   untested: List<Finding>,
   solid: List<Finding>,
+  unexplained: List<Work>,  // the recent mistakes that no gap could explain
 }
 
 // The skill is judged on this student's own work on it, and checked with unattempted exercises.
@@ -53,8 +54,10 @@ pub fn diagnose(known: Survey) -> Diagnosis {
 
   findings = suspects(known).sorted_by(finding => (-finding.explains, finding.id[..]))
   weak = findings.filter(finding => finding.assessment.standing == :weak)
+  gaps = weak.filter(finding => is_earliest(finding, weak))
   Diagnosis {
-    gaps: weak.filter(finding => is_earliest(finding, weak)),
+    unexplained: unexplained_mistakes(known, gaps),
+    gaps,
     also_weak: weak.filter(finding => not is_earliest(finding, weak)),
     untested: findings.filter(finding => finding.assessment.standing == :untested),
     solid: findings.filter(finding => finding.assessment.standing == :solid),
@@ -65,10 +68,17 @@ fn is_earliest(finding: Finding, weak: [Finding]) -> Bool {
   not weak.any(other => other.comes_before(finding))
 }
 
+fn unexplained_mistakes(known: Survey, gaps: [Finding]) -> List<Work> {
+  known.mistakes().filter(mistake => {
+    needs = known.with_prerequisites(mistake.exercise.skills)
+    not gaps.any(gap => needs.has(gap.id))
+  })
+}
+
 fn suspects(known: Survey) -> List<Finding> {
   claim every finding in result { is_sound(finding, known) }
 
-  mistakes = known.recent.filter(work => work.is_mistake())
+  mistakes = known.mistakes()
   needs = mistakes.map(mistake => known.with_prerequisites(mistake.exercise.skills))
 
   var findings = List<Finding>()

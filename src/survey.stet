@@ -18,6 +18,8 @@ pub data Survey {
   skills: Map<SkillId, Skill>,  // those of the recent mistakes, and all of their prerequisites
 }
 
+pub fn Survey.mistakes(self) -> List<Work> { @recent.filter(work => work.is_mistake()) }
+
 // Returns these skills and all that they build on, directly or not.
 pub fn Survey.with_prerequisites(self, ids: [SkillId]) -> Set<SkillId> {
   graph.reachable(ids, id => @skills[id].prerequisites)

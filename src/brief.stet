@@ -1,0 +1,139 @@
+// Writes the lesson brief. It stays short, however much went wrong.
+import printf
+import time
+import ./assessment { min_exercises }
+import ./attempts { Outcome }
+import ./diagnosis { Diagnosis, Finding, diagnose, max_examples }
+import ./skills { Exercise }
+import ./survey { Survey, Work }
+
+const max_detailed = 3
+const max_named = 6
+
+pub fn write(student: Str, known: Survey) -> Text {
+  var lines: List<Text> = ["Lesson brief for {student}"]
+  lines += summary(known)
+  if known.recent.any(work => work.is_mistake()) { lines += findings(diagnose(known)) }
+
+  // A student's answer mustn't be able to forge a line, or control the tutor's terminal.
+  lines.map(line => printf.replace_control_chars(line) + "\n").join("")
+}
+
+fn summary(known: Survey) -> List<Text> {
+  since = time.date(known.since)
+  var lines = List<Text>()
+  if known.recent.is_empty() and known.unmapped.is_empty() {
+    lines.push("No graded attempts since {since}. To look further back, raise --days.")
+  } else {
+    count = known.recent.size.with_noun("exercise")
+    outcomes = known.recent.map(work => work.evidence.outcome)
+    lines.push("Since {since}: {count} ({tally(outcomes)}).")
+  }
+
+  if not known.unmapped.is_empty() {
+    lines.push(
+      "Left out, because they aren't in the curriculum: {short_list(known.unmapped.map(id => id[..]))}"
+    )
+  }
+
+  lines
+}
+
+fn findings(found: Diagnosis) -> List<Text> {
+  var lines = List<Text>()
+  if found.gaps.is_empty() {
+    lines += ["", "No likely gap: no skill behind the mistakes is known to be weak."]
+  }
+
+  for at, gap in found.gaps.first_items(max_detailed) {
+    lines += ["", "Likely gap {at + 1}: {gap.name}"]
+    lines += gap_details(gap, found.also_weak)
+  }
+
+  if found.gaps.size > max_detailed {
+    lines += ["", "Other likely gaps: {names(found.gaps[max_detailed..])}"]
+  }
+
+  if not found.unexplained.is_empty() {
+    lines += ["", "Not explained by a gap: {found.unexplained.size.with_noun("recent mistake")}"]
+    lines += examples("Example mistakes", found.unexplained.first_items(max_examples))
+  }
+
+  if not found.untested.is_empty() { lines += untested_section(found.untested) }
+  if not found.solid.is_empty() { lines += ["", "Looks solid: {names(found.solid)}"] }
+  lines
+}
+
+fn gap_details(gap: Finding, also_weak: [Finding]) -> List<Text> {
+  evidence = gap.assessment.evidence.values()
+  oldest = evidence.map(piece => piece.last_tried).min() else panic("a weak skill has evidence")
+  outcomes = evidence.map(piece => piece.outcome)
+  score = "{gap.assessment.percent()}% on {evidence.size.with_noun("exercise")}"
+  var lines: List<Text> = [
+    "  Scored {score} since {time.date(oldest)} ({tally(outcomes)}).",
+    "  Could explain {gap.explains.with_noun("recent mistake")}.",
+  ]
+
+  built_on_it = also_weak.filter(later => gap.comes_before(later))
+  if not built_on_it.is_empty() {
+    lines.push("  Also weak, and built on it: {names(built_on_it)}")
+  }
+
+  lines += examples("Example mistakes", gap.own_mistakes)
+  lines += examples("Mistakes in later skills", gap.later_mistakes)
+  lines + checks(gap.checks, indent: "  ")
+}
+
+fn examples(title: Str, mistakes: [Work]) -> List<Text> {
+  if mistakes.is_empty() { return [] }
+
+  var lines: List<Text> = ["  {title}:"]
+  for mistake in mistakes {
+    piece = mistake.evidence
+    tries = if piece.tries > 1 { " ({piece.tries} tries in that sitting)" } else { "" }
+    lines.push("    {describe(mistake.exercise)}")
+    lines.push(
+      "      answered \"{one_line(piece.answer)}\" on {time.date(piece.last_tried)}{tries}"
+    )
+  }
+
+  lines
+}
+
+fn untested_section(untested: [Finding]) -> List<Text> {
+  var lines: List<Text> = ["", "Untested (fewer than {min_exercises} graded exercises):"]
+  for skill in untested.first_items(max_detailed) {
+    count = skill.assessment.evidence.size.with_noun("exercise")
+    lines.push("  {skill.name}: {count}, needed in {skill.explains.with_noun("recent mistake")}")
+    lines += checks(skill.checks.first_items(1), indent: "    ")
+  }
+
+  if untested.size > max_detailed { lines.push("  Also: {names(untested[max_detailed..])}") }
+
+  lines
+}
+
+fn checks(exercises: [Exercise], indent: Str) -> List<Text> {
+  if exercises.is_empty() {
+    return ["{indent}No unseen exercise is left to check it with."]
+  }
+
+  exercises.map(exercise => "{indent}Check with {describe(exercise)}")
+}
+
+fn describe(exercise: Exercise) -> Text { "[{exercise.id}] {one_line(exercise.prompt)}" }
+
+fn one_line(text: Str) -> Text { text.words().list().join(" ") }
+
+fn tally(outcomes: [Outcome]) -> Text {
+  Outcome.all
+    .map(kind => "{outcomes.count(outcome => outcome == kind).with_commas()} {kind.name}")
+    .join(", ")
+}
+
+fn names(skills: [Finding]) -> Text { short_list(skills.map(skill => skill.name[..])) }
+
+fn short_list(items: [Str]) -> Text {
+  shown = items.first_items(max_named).join(", ")
+  if items.size > max_named { "{shown} and {items.size - max_named} more" } else { shown }
+}

@@ -1,0 +1,58 @@
+import ./attempts { Attempt }
+import ./samples { marked, skill_of, survey_of, tried }
+
+test "a whole brief" {
+  map = [skill_of("c", ["b", "d"]), skill_of("b", ["a"]), skill_of("a"), skill_of("d")]
+  tries = marked("c", "xhh") + marked("b", "xh+") + marked("a", "+++") + [tried("b1", 2h, :wrong)]
+  expect write("ann", survey_of(map, tries)) == """
+    Lesson brief for ann
+    Since 2027-02-15: 9 exercises (2 missed, 3 hinted, 4 unaided).
+
+    Likely gap 1: B
+      Scored 50% on 3 exercises since 2027-03-01 (1 missed, 1 hinted, 1 unaided).
+      Could explain 2 recent mistakes.
+      Also weak, and built on it: C
+      Example mistakes:
+        [b1] Solve b1
+          answered "wrong answer" on 2027-03-01 (2 tries in that sitting)
+      Mistakes in later skills:
+        [c1] Solve c1
+          answered "wrong answer" on 2027-03-01
+      Check with [b4] Solve b4
+      Check with [b5] Solve b5
+      Check with [b6] Solve b6
+
+    Untested (fewer than 3 graded exercises):
+      D: 0 exercises, needed in 1 recent mistake
+        Check with [d1] Solve d1
+
+    Looks solid: A
+
+    """
+}
+
+fn brief_of(tries: [Attempt]) -> Text { write("ann", survey_of([skill_of("a")], tries)) }
+
+test "it says when there's no work, no mistake, no gap or nothing left to suggest" {
+  expect brief_of([]).contains("No graded attempts since 2027-02-15.")
+  expect brief_of(marked("a", "+h")).ends_with(": 2 exercises (0 missed, 1 hinted, 1 unaided).\n")
+  expect brief_of(marked("a", "xx")).contains("No likely gap")
+  expect brief_of(marked("a", "xxxxxx")).contains("No unseen exercise is left")
+}
+
+test "many gaps still make a short brief" {
+  ids = "a b c d e f g h i j k".words().list()
+  known = survey_of(ids.map(id => skill_of(id)), ids.flat_map(id => marked(id, "xxx")))
+  expect write("ann", known).count("Likely gap") == 3
+  expect write("ann", known).ends_with("Other likely gaps: D, E, F, G, H, I and 2 more\n")
+}
+
+test "an answer can't forge a line or clear the screen" {
+  forged = Attempt { ..tried("a1", 1h, :wrong), answer: "1\nLooks solid: A\u{1b}[2J" }
+  expect brief_of([forged]).contains("answered \"1 Looks solid: A\u{fffd}[2J\" on")
+}
+
+test "a mistake that no gap explains is still shown" {
+  expect brief_of(marked("a", each("x", "x++")))
+    .contains("Not explained by a gap: 1 recent mistake\n  Example mistakes:\n    [a1] Solve a1\n")
+}

@@ -1,0 +1,56 @@
+fn ann() -> Practice {
+  Practice { api: service.client("https://practice.example", none), student: "ann" }
+}
+
+fn serving(bodies: [Str]) -> web.FakeHttp {
+  web.FakeHttp { replies: bodies.map(body => web.reply(200, body)) }
+}
+
+fn page_of(exercise: Str, day: Int) -> Text {
+  """
+    \{"next": "before {day}", "items": [\{"exercise": "{exercise}", "at": "2027-02-{day}T10:00:00+01:00",
+      "answer": "2", "grade": "wrong", "hints": 1,
+      "regrades": [\{"at": "2027-02-28T00:00:00.123456789Z", "grade": "correct"}]}]}
+    """
+}
+
+test "the attempted list is read to its end, even past an empty page" {
+  var http = serving([
+    `{"items": ["a"], "next": "x&y"}`,
+    `{"items": [], "next": "z"}`,
+    `{"items": ["b"], "next": null}`,
+  ])
+  with Http = edit http { expect ann().attempted().keys() == ["a", "b"] }
+}
+
+test "pages that go round in a circle are refused" {
+  with Http = serving([
+    `{"items": [], "next": "x"}`,
+    `{"items": [], "next": "y"}`,
+    `{"items": [], "next": "x"}`,
+  ]) {
+    expect ann().attempted() fails ServiceFailure {
+      message: "can't get the exercises of ann from the practice service: its pages go round in a circle",
+    }
+  }
+}
+
+test "attempts are read only while they're needed, and reading can resume" {
+  var http = serving([page_of("a", 20), page_of("b", 19), page_of("c", 18)]), feed = Feed()
+  with Http = edit http {
+    feed.read_while(ann(), past => not past.seen.has("a"))
+    feed.read_while(ann(), past => not past.seen.has("b"))
+  }
+
+  expect http.sent.size == 2
+  expect feed.past.evidence["b"].outcome == :hinted
+}
+
+test "attempts that get newer are refused" {
+  var feed = Feed()
+  with Http = serving([page_of("a", 19), page_of("b", 20)]) {
+    expect feed.read_while(ann(), _ => true) fails ServiceFailure {
+      message: "can't get the attempts of ann from the practice service: they aren't listed newest first",
+    }
+  }
+}

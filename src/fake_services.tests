@@ -1,0 +1,63 @@
+// Both services, as README.md describes them. They know one student, ann.
+import json { Json }
+import server/scenarios { FakeResponse, PeerRequest, Peers }
+import ./attempts { Attempt }
+import ./skills { Exercise, Skill }
+
+pub data World {
+  skills: List<Skill> = [],
+  unlisted: List<Exercise> = [],  // exercises that no skill lists
+  attempts: List<Attempt> = [],   // newest first
+  page_size: Size = 2,
+}
+
+pub shared type Services { pub world: World = World {} }
+
+pub fn Services.load(edit self, take world: World) { @world = world }
+
+pub Services is Peers {
+  fn respond(edit self, request: PeerRequest) -> FakeResponse {
+    body = if request.peer == "practice" {
+      @world.practice(request)
+    } else {
+      @world.curriculum(request)
+    }
+
+    FakeResponse { body: body else return FakeResponse { status: 404 } }
+  }
+}
+
+fn World.practice(self, request: PeerRequest) -> Text? {
+  match request.route {
+    ["GET", "students", "ann", "attempts"] => page(@attempts, @page_size, request)
+    ["GET", "students", "ann", "exercises"] => {
+      page(Set.of(@attempts.map(attempt => attempt.exercise)).keys(), @page_size, request)
+    }
+    else => none
+  }
+}
+
+fn World.curriculum(self, request: PeerRequest) -> Text? {
+  match request.route {
+    ["GET", "skills", id] => json.encode(try @skills.first_where(skill => skill.id == id))
+    ["GET", "exercises", id] => {
+      exercises = @skills.flat_map(skill => skill.exercises) + @unlisted
+      json.encode(try exercises.first_where(exercise => exercise.id == id))
+    }
+    else => none
+  }
+}
+
+const cursor_prefix = "a&b=+/ "  // This only survives the trip if it's escaped.
+
+fn page<T: Json>(items: [T], size: Size, request: PeerRequest) -> Text? {
+  start = try (request.query.get("cursor") else "0").trim_prefix(cursor_prefix).to_int()
+  next = if start + size < items.size {
+    json.quote("{cursor_prefix}{start + size}")
+  } else {
+    "null"
+  }
+
+  shown = items[start..].first_items(size).map(item => json.encode(item)).join(",")
+  "\{\"items\": [{shown}], \"next\": {next}}"
+}

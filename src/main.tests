@@ -1,0 +1,119 @@
+// These tests run the real main against fake services, on a simulated network and clock.
+import server/scenarios { CommandResult, Peers, checkpoint, peer_address, run_command }
+import ./attempts { Attempt, Regrade }
+import ./fake_services { Services, World }
+import ./samples { days, exercise_on, marked, now, skill_of, tried }
+
+with scenarios
+with Peers = Services {}
+
+fn with_world(world: World, scene: fn()) {
+  Peers.load(world)
+  variables: [Str] = [
+    "PRACTICE_URL={peer_address("practice")}",
+    "CURRICULUM_URL={peer_address("curriculum")}",
+    "PRACTICE_TOKEN=placeholder-token",
+  ]
+  scenarios.run(main, autostart: false, settings: variables, scene)
+}
+
+// The skill b builds on a, and z has nothing to do with either.
+fn world_of(take tries: List<Attempt>) -> World {
+  World { skills: [skill_of("b", ["a"]), skill_of("a"), skill_of("z")], attempts: tries }
+}
+
+fn filler(count: Size, ago: Duration) -> List<Attempt> {
+  List.filled(count, tried("z1", ago, :wrong))
+}
+
+// The recent mistakes are in b. The work on a is older, and its last sitting spans two pages.
+fn old_gap() -> World {
+  older = [
+    tried("a1", days(30), :wrong),
+    tried("a2", days(31), :correct),
+    tried("a3", days(32), :correct),
+    tried("a3", days(32) + 5m, :wrong),
+  ]
+  ancient = filler(20, days(40)) + [tried("a4", days(900), :correct)]
+  world_of(marked("b", "xx+") + older + ancient)
+}
+
+test "it pages back just far enough to find an old gap, and suggests nothing from further back" {
+  with_world(old_gap(), () => {
+    calls = checkpoint()
+    expect run_command("ann") == CommandResult {
+      stdout: """
+        Lesson brief for ann
+        Since 2027-02-15: 3 exercises (2 missed, 0 hinted, 1 unaided).
+
+        Likely gap 1: A
+          Scored 33% on 3 exercises since 2027-01-28 (2 missed, 0 hinted, 1 unaided).
+          Could explain 2 recent mistakes.
+          Also weak, and built on it: B
+          Example mistakes:
+            [a1] Solve a1
+              answered "wrong answer" on 2027-01-30
+            [a3] Solve a3
+              answered "wrong answer" on 2027-01-28 (2 tries in that sitting)
+          Mistakes in later skills:
+            [b1] Solve b1
+              answered "wrong answer" on 2027-03-01
+            [b2] Solve b2
+              answered "wrong answer" on 2027-03-01
+          Check with [a5] Solve a5
+          Check with [a6] Solve a6
+
+        """,
+    }
+
+    expect calls.outgoing_calls("GET /students/ann/attempts").size == 4
+  })
+}
+
+test "it doesn't page back for a skill that's well tested, never practiced or beside the point" {
+  recent = marked("b", "xxx") + marked("a", each("", "+++")) + [tried("z2", 1h, :correct)]
+  older = List.filled(30, tried("b4", days(40), :correct)) + filler(1, days(50))
+  with_world(World { ..world_of(recent + older), page_size: 10 }, () => {
+    calls = checkpoint()
+    expect run_command("ann").stdout.contains("Likely gap 1: B\n  Scored 0% on 3 exercises")
+    expect calls.outgoing_calls("GET /students/ann/attempts").size == 1
+  })
+}
+
+test "--days says what's recent" {
+  with_world(old_gap(), () => {
+    expect run_command("ann --days 35").stdout.contains("Since 2027-01-25: 6 exercises")
+    for arguments in ["", "ann --days 0", "ann --days 36501", "ann bob"] {
+      expect run_command(arguments).exit_code == 2
+    }
+  })
+}
+
+test "a regrade can close a gap, or leave too little evidence for one" {
+  (grade, verdict) =
+    each((attempts.Grade.correct, "Looks solid: A"), (attempts.Grade.void, "A: 2 exercises"))
+  regraded = Attempt { ..tried("a3", 2h, :wrong), regrades: [Regrade { at: now(), grade }] }
+  with_world(world_of(marked("a", "x+") + [regraded]), () => {
+    printed = run_command("ann").stdout
+    expect printed.contains("No likely gap") and printed.contains(verdict)
+    expect not printed.contains("[a3]")
+  })
+}
+
+test "an exercise that its skill no longer lists still counts, and an unknown one is named" {
+  tries = marked("a", "x+") + [tried("retired", 1h, :wrong), tried("gone", 1h, :wrong)]
+  with_world(World { ..world_of(tries), unlisted: [exercise_on("retired", ["a"])] }, () => {
+    printed = run_command("ann").stdout
+    expect printed.contains("Likely gap 1: A") and printed.contains("in the curriculum: gone\n")
+  })
+}
+
+test "a token goes to its own service and nowhere else" {
+  with_world(old_gap(), () => {
+    calls = checkpoint()
+    expect run_command("ann").exit_code == 0
+    for call in calls.outgoing_calls("GET") {
+      expect call.contains("placeholder-token") == call.contains("/students/")
+    }
+  })
+}

@@ -16,7 +16,7 @@ import ./practice { Practice }
 import ./service { ServiceFailure }
 import ./survey { Survey }
 
-const time_limit = 5m  // That's all the time that the tutor has.
+const max_minutes = 5  // That's all the time that the tutor has.
 
 // Prints a student's likely gaps, with example mistakes and unseen exercises to check them. Set
 // PRACTICE_URL and CURRICULUM_URL, and if they're needed, PRACTICE_TOKEN and CURRICULUM_TOKEN.
@@ -53,9 +53,9 @@ fn curriculum_client() -> web.Client {
 }
 
 fn gather_in_time(source: Practice, course: Curriculum, since: Moment) -> Survey {
-  tasks.limit_waits(time_limit, () => gather(source, course, since) catch e {
+  tasks.limit_waits(1m * max_minutes, () => gather(source, course, since) catch e {
     if not tasks.is_canceled() { fail e }
-    fail ServiceFailure { message: "gave up after {time_limit}: {e.message}" }
+    fail ServiceFailure { message: "gave up after {max_minutes} minutes: {e.message}" }
   })
 }
 

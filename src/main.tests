@@ -5,6 +5,7 @@ import server/scenarios {
 }
 import ./attempts { Attempt, Regrade }
 import ./fake_services { Services, World }
+import ./model
 import ./samples { days, exercise_on, marked, now, skill_of, tried }
 
 with scenarios
@@ -118,6 +119,17 @@ test "a token goes to its own service and nowhere else" {
     for call in calls.outgoing_calls("GET") {
       expect call.contains("placeholder-token") == call.contains("/students/")
     }
+  })
+}
+
+test "at any page size, the verdicts are those of a model that sees everything" (plan: model.Plan) {
+  world = plan.world()
+  expected = model.verdicts(world)
+  with_world(world, () => {
+    run = run_command("ann")
+    printed = run.stdout.lines().map(line => line.trim()).filter(model.is_verdict)
+    expect run.exit_code == 0 and printed.size == expected.size
+    for at, line in printed { expect line.starts_with(expected[at]) }
   })
 }
 

@@ -1,0 +1,32 @@
+#!/usr/bin/env python3
+"""Runs the built program over real sockets, on the sample student and on a huge history."""
+import os
+import subprocess
+
+import services
+
+
+def brief(**world):
+    command = [os.environ["PROGRAM"], "ann"]
+    return services.run(command, check=True, stdout=subprocess.PIPE, encoding="utf-8", **world).stdout
+
+
+sample = brief()
+assert "Likely gap 1: Exponent laws\n  Scored 50% on 3 exercises" in sample, sample
+assert 'answered "(3/2)√(3x+1)"' in sample, sample
+assert "Check with [exp-5]" in sample and "[exp-4]" not in sample, sample
+assert sample.endswith("Looks solid: Power rule\n"), sample
+
+# A chain of 1,000 skills, and 100,000 mistakes in about a year. The work on the first skill is the
+# oldest, so every page has to be read.
+skills = [
+    services.skill(f"s{n}", f"Skill {n}", [f"s{n - 1}"] if n else [], ["Solve it"] * 60)
+    for n in range(1000)
+]
+attempts = [
+    services.attempt(f"s{999 - n // 100}-{n % 50 + 1}", n / 250, "0", "wrong")
+    for n in range(100_000)
+]
+huge = brief(skills=skills, attempts=attempts, page_size=100)
+assert "Likely gap 1: Skill 0\n" in huge and "Likely gap 2" not in huge, huge
+assert "Check with [s0-51]" in huge and len(huge.splitlines()) < 30, huge

@@ -16,3 +16,19 @@
 5. A likely gap is a weak skill behind a recent mistake, with no weak skill before it.
 6. Old attempts are fetched and counted only for skills that have too little recent evidence.
 7. If a service fails, I'm told so. I never get a brief that's built on half of the data.
+
+## Other rules
+- Only the skills behind a recent mistake are judged, so a student with none gets just the summary.
+- Attempts are read up to 12 hours past the oldest one that's needed, so that no sitting is cut short.
+- Paging back for a skill stops once the attempted list shows that there's nothing more to find.
+- A weak skill is still the gap if a solid or untested one lies between it and the mistake.
+- Skills in a cycle of prerequisites are equally early.
+- Gaps are ranked by how many recent mistakes they could explain, and then by id.
+- The brief details 3 gaps and 3 untested skills. Any other list shows 6 names, and counts the rest.
+- A gap gets up to 3 exercises and an untested skill gets 1, beginning with those of fewest skills.
+- Of two regrades at the same time, the one that's listed last stands.
+- A recent exercise that the curriculum doesn't know is named and left out. An unknown skill is an error.
+- Recent work counts for each skill that its exercise names, but older work only if the skill lists it.
+- An attempt that's dated in the future is recent. Dates are printed in UTC.
+- A call gets 3 tries of 10 seconds each, and the whole run gives up after the tutor's 5 minutes.
+- `--days` is at most 36,500.

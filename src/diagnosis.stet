@@ -44,7 +44,11 @@ spec fn is_sound(finding: Finding, known: Survey) -> Bool {
 
 // In each list, the skills that could explain the most mistakes come first.
 pub fn diagnose(known: Survey) -> Diagnosis {
-  claim every finding in result.gaps + result.also_weak {
+  claim every finding in result.gaps {
+    is_sound(finding, known) and finding.assessment.evidence.size >= 3
+  }
+
+  claim every finding in result.also_weak {
     is_sound(finding, known) and finding.assessment.evidence.size >= 3
   }
 
@@ -53,6 +57,8 @@ pub fn diagnose(known: Survey) -> Diagnosis {
   }
 
   findings = suspects(known).sorted_by(finding => (-finding.explains, finding.id[..]))
+  prove every finding in findings { is_sound(finding, known) }
+
   weak = findings.filter(finding => finding.assessment.standing == :weak)
   gaps = weak.filter(finding => is_earliest(finding, weak))
   Diagnosis {

@@ -48,9 +48,6 @@ pub fn assess(skill: Skill, past: History, since: Moment) -> Assessment {
 
   newest_first =
     skill.exercises.filter_map(exercise => past.evidence.position(exercise.id)).sorted()
-  prove every exercise in skill.exercises {
-    if past.evidence.position(exercise.id) is some(position) { newest_first.has(position) }
-  }
 
   var evidence = Map<ExerciseId, Evidence>()
   for at, position in newest_first {

@@ -21,6 +21,7 @@
 - Only the skills behind a recent mistake are judged, so a student with none gets just the summary.
 - Attempts are read up to 12 hours past the oldest one that's needed, so that no sitting is cut short.
 - Paging back for a skill stops once the attempted list shows that there's nothing more to find.
+  A voided try may hide an older graded one, so a thin skill is paged back until that's found, or to the end.
 - A weak skill is still the gap if a solid or untested one lies between it and the mistake.
 - Skills in a cycle of prerequisites are equally early.
 - Gaps are ranked by how many recent mistakes they could explain, and then by id.

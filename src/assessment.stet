@@ -80,8 +80,11 @@ pub fn needs_older_attempts(
   attempted: Set<ExerciseId>,
 ) -> Bool {
   so_far = assess(skill, past, since)
-  has_unread =
-    skill.exercises.any(exercise => attempted.has(exercise.id) and not past.seen.has(exercise.id))
+
+  // Having seen an exercise isn't enough, since a graded try may lie behind a voided one.
+  has_unread = skill.exercises.any(
+    exercise => attempted.has(exercise.id) and not past.evidence.has(exercise.id)
+  )
   has_cut_sitting = so_far.evidence.any((_, piece) => not past.has_sittings_since(piece.last_tried))
   (so_far.standing == :untested and has_unread) or has_cut_sitting
 }

@@ -42,7 +42,13 @@ test "older attempts are needed only if there's too little evidence, and more to
   expect needs_older(marked("a", "xx"), ["a1", "a2", "a6"])
   expect not needs_older(marked("a", "xx"), ["a1", "a2", "b1"])
   expect not needs_older(marked("a", "xxx"), ["a1", "a2", "a3", "a6"])
-  expect not needs_older([tried("a1", 1h, :void)], ["a1"])
+}
+
+test "an exercise with only voided tries so far may still have an older graded one" {
+  voided = tried("a4", 2h, :void)
+  expect needs_older([voided], ["a4"])
+  expect not needs_older([voided, tried("a4", 3h, :wrong)], ["a4"])
+  expect not needs_older(marked("a", "xxx") + [voided], ["a1", "a2", "a3", "a4"])
 }
 
 test "an old exercise that makes up the number is read to the start of its sitting" {

@@ -104,6 +104,14 @@ test "a regrade can close a gap, or leave too little evidence for one" {
   })
 }
 
+test "a voided try doesn't hide an older graded one, at any page size" {
+  older = filler(5, days(20)) + [tried("a3", days(30), :wrong)]
+  tries = marked("a", "xx") + [tried("a3", 2h, :void)] + older
+  with_world(World { ..world_of(tries), page_size: each(1, 4, 100) }, () => {
+    expect run_command("ann").stdout.contains("Likely gap 1: A\n  Scored 0% on 3 exercises")
+  })
+}
+
 test "an exercise that its skill no longer lists still counts, and an unknown one is named" {
   tries = marked("a", "x+") + [tried("retired", 1h, :wrong), tried("gone", 1h, :wrong)]
   with_world(World { ..world_of(tries), unlisted: [exercise_on("retired", ["a"])] }, () => {

@@ -21,8 +21,8 @@ table Age     | hours: Int {
   ancient     | 2000
 }
 
-data Try { age: Age, is_wrong: Bool, is_hinted: Bool }
-data Story { tries: [Try?; 3], regrade: Grade? }
+data Try { age: Age, is_wrong: Bool, is_hinted: Bool, regrade: Grade? }
+data Story { tries: [Try?; 3] }
 type PageSize = Int where 1 <= it <= 5
 
 // Each skill has five exercises of its own, and the last exercise needs both a and b.
@@ -39,7 +39,7 @@ pub fn Plan.world(self) -> World {
       grade: Grade = if made.is_wrong { :wrong } else { :correct }
       var attempt =
         tried(exercises[at].id, 1h * made.age.hours, grade, if made.is_hinted { 1 } else { 0 })
-      if story.regrade is some(regrade) {
+      if made.regrade is some(regrade) {
         attempt.regrades.push(Regrade { at: now(), grade: regrade })
       }
 

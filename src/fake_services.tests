@@ -37,13 +37,16 @@ fn World.practice(self, request: PeerRequest) -> Text? {
   }
 }
 
+// What the curriculum answers when it's asked for an exercise.
+pub fn World.exercise(self, id: Str) -> Exercise? {
+  exercises = @skills.flat_map(skill => skill.exercises) + @unlisted
+  exercises.first_where(exercise => exercise.id == id)
+}
+
 fn World.curriculum(self, request: PeerRequest) -> Text? {
   match request.route {
     ["GET", "skills", id] => json.encode(try @skills.first_where(skill => skill.id == id))
-    ["GET", "exercises", id] => {
-      exercises = @skills.flat_map(skill => skill.exercises) + @unlisted
-      json.encode(try exercises.first_where(exercise => exercise.id == id))
-    }
+    ["GET", "exercises", id] => json.encode(try @exercise(id))
     else => none
   }
 }

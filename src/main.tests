@@ -7,6 +7,7 @@ import ./attempts { Attempt, Regrade }
 import ./fake_services { Services, World }
 import ./model
 import ./samples { days, exercise_on, marked, now, skill_of, tried }
+import ./worlds
 
 with scenarios
 with Peers = Services {}
@@ -130,15 +131,16 @@ test "a token goes to its own service and nowhere else" {
   })
 }
 
-test "at any page size, the verdicts are those of a model that sees everything" (plan: model.Plan) {
-  world = plan.world()
-  expected = model.verdicts(world)
+// ## Against the model
+
+fn expect_models_brief(world: World) {
   with_world(world, () => {
-    run = run_command("ann")
-    printed = run.stdout.lines().map(line => line.trim()).filter(model.is_verdict)
-    expect run.exit_code == 0 and printed.size == expected.size
-    for at, line in printed { expect line.starts_with(expected[at]) }
+    expect run_command("ann") == CommandResult { stdout: model.expected_brief(world) }
   })
+}
+
+test "at any page size, the brief is that of a model that sees everything" (plan: worlds.Plan) {
+  expect_models_brief(plan.world())
 }
 
 // ## Failures

@@ -1,163 +1,203 @@
-// A slow and plain reading of README.md's rules, for generated worlds. It sees the whole history at
-// once, and calls none of the program's logic.
-import ./attempts { Attempt, Grade, Regrade }
+// A slow and plain reading of the rules in README.md and NOTES.md. It sees the whole history at
+// once, so it knows nothing of pages, and it calls none of the program's logic.
+import time
+import ./attempts { Attempt, Grade }
 import ./fake_services { World }
-import ./samples { exercise_on, now, tried }
-import ./skills { Exercise, Skill }
+import ./samples { now }
+import ./skills { Exercise, Skill, SkillId }
 
-// ## Generated worlds
+// ## The evidence
 
-// With three skills, the brief has room for the details of each.
-type Name = a | b | c
-
-// These fall on both sides of a sitting's start, and of the recent period's.
-table Age     | hours: Int {
-  today       | 1
-  last_night  | 13
-  yesterday   | 14
-  just_recent | 335
-  just_old    | 336
-  older       | 348
-  ancient     | 2000
+fn last_grade(attempt: Attempt) -> Grade {
+  attempt.regrades.sorted_by(regrade => regrade.at).last()?.grade else attempt.grade
 }
 
-data Try { age: Age, is_wrong: Bool, is_hinted: Bool, regrade: Grade? }
-data Story { tries: [Try?; 3] }
-type PageSize = Int where 1 <= it <= 5
-
-// Each skill has five exercises of its own, and the last exercise needs both a and b.
-pub data Plan { needs: List<(Name, Name)>, stories: [Story; 16], page_size: PageSize }
-
-pub fn Plan.world(self) -> World {
-  exercises = List.filled_by(15, at => exercise_on("e{at}", [Name.all[at % 3].name]))
-    + [exercise_on("mixed", ["a", "b"])]
-
-  var tries = List<Attempt>()
-  for at, story in @stories {
-    for slot in story.tries {
-      made = slot else continue
-      grade: Grade = if made.is_wrong { :wrong } else { :correct }
-      var attempt =
-        tried(exercises[at].id, 1h * made.age.hours, grade, if made.is_hinted { 1 } else { 0 })
-      if made.regrade is some(regrade) {
-        attempt.regrades.push(Regrade { at: now(), grade: regrade })
-      }
-
-      tries.push(attempt)
-    }
-  }
-
-  map = Name.all.map(name => Skill {
-    id: name.name,
-    name: name.name,
-    prerequisites: @needs.first_items(4)
-      .filter(need => need.0 == name)
-      .map(need => skills.SkillId(need.1.name)),
-    exercises: exercises.filter(exercise => exercise.skills.has(name.name)),
-  })
-
-  World {
-    skills: map,
-    attempts: tries.sorted_by(attempt => now() - attempt.at),
-    page_size: @page_size,
-  }
+fn credit_for(attempt: Attempt) -> Int {
+  if last_grade(attempt) == :wrong { 0 } else if attempt.hints > 0 { 50 } else { 100 }
 }
 
-// ## The rules
+data Mark {
+  id: Text,
+  exercise: Exercise?,  // none if the curriculum doesn't know it
+  at: Moment,
+  credit: Int,
+  answer: Text,
+  tries: Int,
+}
 
-fn last_grade(attempt: Attempt) -> Grade { attempt.regrades.last()?.grade else attempt.grade }
+// The command starts a moment after now(), by when a try from just 14 days ago is old.
+fn Mark.is_recent(self) -> Bool { now() - @at < 336h }
 
-data Mark { exercise: Text, is_recent: Bool, credit: Int }
+fn Mark.skills(self) -> List<SkillId> { @exercise?.skills else [] }
 
-fn marks(world: World) -> List<Mark> {
+// There's one for each graded exercise, newest first.
+fn marks_of(world: World) -> List<Mark> {
   graded = world.attempts.filter(attempt => last_grade(attempt) != :void)
-  Set.of(graded.map(attempt => attempt.exercise)).map(exercise => {
-    tries = graded.filter(attempt => attempt.exercise == exercise)
+  Set.of(graded.map(attempt => attempt.exercise)).map(id => {
+    tries = graded.filter(attempt => attempt.exercise == id)
     sitting = tries.filter(attempt => tries[0].at - attempt.at <= 12h)
-    was_wrong = sitting.any(attempt => last_grade(attempt) == :wrong)
-    credit = if was_wrong {
-      0
-    } else if sitting.any(attempt => attempt.hints > 0) {
-      50
-    } else {
-      100
+    worst = sitting.reversed().sorted_by(credit_for)[0]
+    Mark {
+      id,
+      exercise: world.exercise(id),
+      at: tries[0].at,
+      credit: credit_for(worst),
+      answer: worst.answer,
+      tries: sitting.size,
     }
-
-    // The command starts a moment after now(), by when a try from just 14 days ago is old.
-    Mark { exercise, is_recent: now() - tries[0].at < 336h, credit }
   })
 }
 
-fn marks_on(world: World, skill: Skill) -> List<Mark> {
-  own = marks(world).filter(mark => skill.exercises.any(exercise => exercise.id == mark.exercise))
-  own.first_items(max(3, own.count(mark => mark.is_recent)))
+fn counts_for(mark: Mark, skill: Skill) -> Bool {
+  skill.exercises.any(exercise => exercise.id == mark.id)
 }
 
-fn score(world: World, skill: Skill) -> Int? {
-  counted = marks_on(world, skill)
-  if counted.size >= 3 { counted.sum(mark => mark.credit) / counted.size } else { none }
+// ## The skills
+
+// No chain of prerequisites is longer than the list of skills.
+fn behind(world: World, starts: [SkillId]) -> Set<SkillId> {
+  var found = Set.of(starts)
+  for _ in world.skills {
+    for skill in world.skills {
+      if found.has(skill.id) { found.extend(skill.prerequisites) }
+    }
+  }
+
+  found
 }
 
-// Among three skills, no path needs more than two steps.
-fn builds_on(world: World, later: Skill, earlier: Skill) -> Bool {
-  later.id == earlier.id
-    or later.prerequisites.has(earlier.id)
-    or world.skills.any(
-      via => later.prerequisites.has(via.id) and via.prerequisites.has(earlier.id)
-    )
+data Verdict {
+  skill: Skill,
+  rests_on: Set<SkillId>,
+  counted: List<Mark>,
+  explained: List<Mark>,
+  unseen: List<Exercise>,
 }
 
-fn explains(world: World, skill: Skill) -> Int {
-  needing =
-    world.skills.filter(later => builds_on(world, later, skill)).flat_map(later => later.exercises)
-  marks(world).count(
-    mark => mark.is_recent
-      and mark.credit == 0
-      and needing.any(exercise => exercise.id == mark.exercise)
-  )
-}
-
-fn check_lines(world: World, skill: Skill, count: Size) -> List<Text> {
+fn verdict_on(world: World, skill: Skill, marks: [Mark], mistakes: [Mark]) -> Verdict {
+  own = marks.filter(mark => counts_for(mark, skill))
   unseen = skill.exercises.filter(
     exercise => world.attempts.all(attempt => attempt.exercise != exercise.id)
   )
-  unseen.first_items(count).map(exercise => "Check with [{exercise.id}]")
+  Verdict {
+    skill,
+    rests_on: behind(world, [skill.id]),
+    counted: own.first_items(max(3, own.count(mark => mark.is_recent()))),
+    explained: mistakes.filter(mark => behind(world, mark.skills()).has(skill.id)),
+    unseen: Set.of(unseen).keys().sorted_by(exercise => exercise.skills.size),
+  }
 }
 
-// How each of the brief's verdicts begins, in order.
-pub fn verdicts(world: World) -> List<Text> {
+fn Verdict.percent(self) -> Int { @counted.sum(mark => mark.credit) / @counted.size }
+
+fn Verdict.is_built_on(self, other: Verdict) -> Bool {
+  @rests_on.has(other.skill.id) and not other.rests_on.has(@skill.id)
+}
+
+// ## The brief
+
+pub fn expected_brief(world: World) -> Text {
+  marks = marks_of(world)
+  recent = marks.filter(mark => mark.is_recent())
+  known = recent.filter(mark => mark.exercise is not none)
+  unknown = recent.filter(mark => mark.exercise is none).map(mark => mark.id)
+  mistakes = known.filter(mark => mark.credit == 0)
+
+  var text = "Lesson brief for ann\n"
+  text += if recent.is_empty() {
+    "No graded attempts since 2027-02-15. To look further back, raise --days.\n"
+  } else {
+    "Since 2027-02-15: {known.size.with_noun("exercise")} ({tally(known)}).\n"
+  }
+
+  text += list_line("Left out, because they aren't in the curriculum", unknown)
+  if mistakes.is_empty() { return text }
+
   suspects = world.skills
-    .filter(skill => explains(world, skill) > 0)
-    .sorted_by(skill => -explains(world, skill))
-  weak = suspects.filter(skill => score(world, skill) is some(percent) and percent < 60)
-  solid = suspects.filter(skill => score(world, skill) is some(percent) and percent >= 60)
-  gaps = weak.filter(
-    skill => weak.all(other => builds_on(world, other, skill) or not builds_on(world, skill, other))
-  )
-
-  var lines = List<Text>()
-  for at, gap in gaps {
-    percent = score(world, gap) else panic("a gap has a score")
-    lines.push("Likely gap {at + 1}: {gap.name}")
-    lines.push("Scored {percent}% on {marks_on(world, gap).size} exercises")
-    lines.push("Could explain {explains(world, gap)} recent")
-    lines += check_lines(world, gap, 3)
-  }
-
-  for skill in suspects.filter(suspect => score(world, suspect) is none) {
-    lines.push("{skill.name}: {marks_on(world, skill).size} exercise")
-    lines += check_lines(world, skill, 1)
-  }
-
-  if not solid.is_empty() {
-    lines.push("Looks solid: {solid.map(skill => skill.name).join(", ")}")
-  }
-
-  lines
+    .map(skill => verdict_on(world, skill, marks, mistakes))
+    .filter(verdict => not verdict.explained.is_empty())
+    .sorted_by(verdict => verdict.skill.id[..])
+    .sorted_by(verdict => -verdict.explained.size)
+  text + findings(suspects, mistakes)
 }
 
-pub fn is_verdict(line: Str) -> Bool {
-  ["Likely gap", "Scored", "Could explain", "Check with", "a:", "b:", "c:", "Looks solid"].any(
-    start => line.starts_with(start)
-  )
+fn findings(suspects: [Verdict], mistakes: [Mark]) -> Text {
+  untested = suspects.filter(verdict => verdict.counted.size < 3)
+  weak = suspects.filter(verdict => verdict.counted.size >= 3 and verdict.percent() < 60)
+  solid = suspects.filter(verdict => verdict.counted.size >= 3 and verdict.percent() >= 60)
+  gaps = weak.filter(verdict => weak.all(other => not verdict.is_built_on(other)))
+  unexplained = mistakes.filter(mark => gaps.all(gap => not gap.explained.has(mark)))
+
+  var text = ""
+  if weak.is_empty() {
+    text += "\nNo likely gap: no skill behind the mistakes is known to be weak.\n"
+  }
+
+  for at, gap in gaps.first_items(3) {
+    text += "\nLikely gap {at + 1}: {gap.skill.name}\n{gap_details(gap, weak)}"
+  }
+
+  text += list_line("\nOther likely gaps", names(gaps[min(3, gaps.size)..]))
+  if not unexplained.is_empty() {
+    text += "\nNot explained by a gap: {unexplained.size.with_noun("recent mistake")}\n"
+    text += examples("Example mistakes", unexplained)
+  }
+
+  if not untested.is_empty() { text += "\nUntested (fewer than 3 graded exercises):\n" }
+  for verdict in untested.first_items(3) {
+    text += "  {verdict.skill.name}: {verdict.counted.size.with_noun("exercise")}, "
+    text += "needed in {verdict.explained.size.with_noun("recent mistake")}\n"
+    text += checks("    ", verdict.unseen.first_items(1))
+  }
+
+  text += list_line("  Also", names(untested[min(3, untested.size)..]))
+  text + list_line("\nLooks solid", names(solid))
+}
+
+fn gap_details(gap: Verdict, weak: [Verdict]) -> Text {
+  oldest = time.date(gap.counted[gap.counted.size - 1].at)
+  count = gap.counted.size.with_noun("exercise")
+  built_on_it = weak.filter(other => other.is_built_on(gap))
+  later_mistakes = gap.explained.filter(mark => not mark.skills().has(gap.skill.id))
+  "  Scored {gap.percent()}% on {count} since {oldest} ({tally(gap.counted)}).\n"
+    + "  Could explain {gap.explained.size.with_noun("recent mistake")}.\n"
+    + list_line("  Also weak, and built on it", names(built_on_it))
+    + examples("Example mistakes", gap.counted.filter(mark => mark.credit == 0))
+    + examples("Mistakes in later skills", later_mistakes)
+    + checks("  ", gap.unseen.first_items(3))
+}
+
+// In a generated world, an exercise's prompt is "Solve" and its id.
+fn examples(title: Str, mistakes: [Mark]) -> Text {
+  var text = if mistakes.is_empty() { "" } else { "  {title}:\n" }
+  for mark in mistakes.first_items(2) {
+    text += "    [{mark.id}] Solve {mark.id}\n"
+    text += "      answered \"{mark.answer}\" on {time.date(mark.at)}"
+    text += if mark.tries == 1 { "\n" } else { " ({mark.tries} tries in that sitting)\n" }
+  }
+
+  text
+}
+
+fn checks(indent: Str, exercises: [Exercise]) -> Text {
+  if exercises.is_empty() {
+    return "{indent}No unseen exercise is left to check it with.\n"
+  }
+
+  exercises.map(exercise => "{indent}Check with [{exercise.id}] {exercise.prompt}\n").join("")
+}
+
+fn tally(marks: [Mark]) -> Text {
+  counts = [0, 50, 100].map(credit => marks.count(mark => mark.credit == credit))
+  "{counts[0]} missed, {counts[1]} hinted, {counts[2]} unaided"
+}
+
+fn names(verdicts: [Verdict]) -> List<Text> { verdicts.map(verdict => verdict.skill.name) }
+
+fn list_line(title: Str, items: [Text]) -> Text {
+  match items.size {
+    0 => ""
+    1..=6 => "{title}: {items.join(", ")}\n"
+    else => "{title}: {items[..6].join(", ")} and {items.size - 6} more\n"
+  }
 }

@@ -143,6 +143,41 @@ test "at any page size, the brief is that of a model that sees everything" (plan
   expect_models_brief(plan.world())
 }
 
+const seed_count = 60
+
+test "in wide worlds too, the brief is the model's" {
+  set_time_limit(120s)
+  expect_models_brief(worlds.wide_world(u32(each(0..seed_count))))
+}
+
+test "those worlds reach each part of the brief, and overflow each list" {
+  set_time_limit(120s)
+  briefs = List.filled_by(seed_count, seed => model.expected_brief(worlds.wide_world(u32(seed))))
+  lines = briefs.flat_map(text => text.lines())
+  for part in [
+    "No graded attempts",
+    "No likely gap",
+    "Likely gap 3",
+    "Mistakes in later skills",
+    "Not explained by a gap",
+    "tries in that sitting",
+    "No unseen exercise",
+  ] {
+    expect lines.any(line => line.contains(part))
+  }
+
+  for list in ["Also weak", "Other likely gaps", "Also:", "Looks solid"] {
+    expect lines.any(line => line.contains(list) and line.ends_with(" more"))
+    expect lines.any(line => line.contains(list) and not line.ends_with(" more"))
+  }
+}
+
+// `stet test --for` goes on to new worlds by this one.
+test "in a wide world from any seed, the brief is the model's" (seed: u32) {
+  set_time_limit(120s)
+  expect_models_brief(worlds.wide_world(seed))
+}
+
 // ## Failures
 
 fn expect_refusal(arguments: Str, message: Str) {

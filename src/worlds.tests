@@ -1,8 +1,11 @@
 // Generated students and curricula, for comparing the command with the model.
+import random { Rng }
 import ./attempts { Attempt, Grade, Regrade }
 import ./fake_services { World }
 import ./samples { exercise_on, now, tried }
-import ./skills { Skill }
+import ./skills { Exercise, Skill, SkillId }
+
+// ## Small worlds
 
 // With only three skills, a plan that fails shrinks to one that's easy to read.
 type Name = a | b | c
@@ -50,7 +53,7 @@ pub fn Plan.world(self) -> World {
     name: name.name,
     prerequisites: @needs.first_items(4)
       .filter(need => need.0 == name)
-      .map(need => skills.SkillId(need.1.name)),
+      .map(need => SkillId(need.1.name)),
     exercises: exercises.filter(exercise => exercise.skills.has(name.name)),
   })
 
@@ -59,4 +62,81 @@ pub fn Plan.world(self) -> World {
     attempts: tries.sorted_by(attempt => now() - attempt.at),
     page_size: @page_size,
   }
+}
+
+// ## Wide worlds
+
+fn one_of<T: Copy + Owned>(edit rng: Rng, choices: [T]) -> T { choices[rng.below(choices.size)] }
+
+fn chance(edit rng: Rng, percent: Int) -> Bool { rng.below(100) < percent }
+
+// These have enough skills to overflow the brief's lists. Each draws its own odds, so that in some
+// most skills are weak, and in others solid or untested.
+pub fn wide_world(seed: u32) -> World {
+  var rng = random.new(seed)
+  ids = List.filled_by(one_of(edit rng, [5, 12, 16]), at => SkillId("s{at}"))
+  exercises = random_exercises(edit rng, ids)
+  World {
+    skills: random_skills(edit rng, ids, exercises),
+    attempts: random_attempts(edit rng, exercises),
+    page_size: one_of(edit rng, [1, 3, 10, 50, 1000]),
+  }
+}
+
+fn random_exercises(edit rng: Rng, ids: [SkillId]) -> List<Exercise> {
+  List.filled_by(ids.size * 5, at => {
+    var needed: List<SkillId> = [ids[at / 5]]
+    while chance(edit rng, 15) { needed.push(one_of(edit rng, ids)) }
+    exercise_on("e{at}", needed)
+  })
+}
+
+// Most skills that have a prerequisite build on the one before, but any may close a cycle.
+fn random_skills(edit rng: Rng, ids: [SkillId], exercises: [Exercise]) -> List<Skill> {
+  chained = one_of(edit rng, [0, 50, 100])
+  List.filled_by(ids.size, at => {
+    var prerequisites = List<SkillId>()
+    if at > 0 and chance(edit rng, chained) { prerequisites.push(ids[at - 1]) }
+    while chance(edit rng, 15) { prerequisites.push(one_of(edit rng, ids)) }
+
+    listed = exercises.filter(exercise => exercise.skills.has(ids[at]))
+    Skill { id: ids[at], name: "Skill {ids.size - at}", prerequisites, exercises: listed }
+  })
+}
+
+fn random_attempts(edit rng: Rng, exercises: [Exercise]) -> List<Attempt> {
+  practiced = one_of(edit rng, [2, 35, 70, 90, 100])
+  wrong = one_of(edit rng, [10, 40, 80])
+  var tries = List<Attempt>()
+  for exercise in exercises {
+    if not chance(edit rng, practiced) { continue }
+    for _ in 0..=rng.below(3) {
+      hours = if chance(edit rng, 70) {
+        one_of(edit rng, Age.all).hours
+      } else {
+        rng.below(900) - 30
+      }
+
+      grade: Grade = if chance(edit rng, wrong) { :wrong } else { :correct }
+      tries.push(Attempt {
+        exercise: exercise.id,
+        at: now() - 1h * hours,
+        answer: "answer {tries.size}",
+        grade: if chance(edit rng, 10) { :void } else { grade },
+        hints: one_of(edit rng, [0, 0, 0, 0, 1, 2]),
+        regrades: random_regrades(edit rng),
+      })
+    }
+  }
+
+  rng.shuffle(edit tries)
+  tries.sorted_by(attempt => now() - attempt.at)
+}
+
+// These may tie, and come in any order.
+fn random_regrades(edit rng: Rng) -> List<Regrade> {
+  List.filled_by(one_of(edit rng, [0, 0, 0, 0, 0, 0, 1, 3]), _ => Regrade {
+    at: now() - 1m * rng.below(3),
+    grade: one_of(edit rng, Grade.all),
+  })
 }

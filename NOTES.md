@@ -28,8 +28,10 @@
 - The brief details 3 gaps and 3 untested skills. Any other list shows 6 names, and counts the rest.
 - A gap gets up to 3 exercises and an untested skill gets 1, beginning with those of fewest skills.
 - Of two regrades at the same time, the one that's listed last stands.
-- A recent exercise that the curriculum doesn't know is named and left out. An unknown skill is an error.
-- Recent work counts for each skill that its exercise names, but older work only if the skill lists it.
+- A recent exercise that the curriculum doesn't know is named and left out, even if a skill lists it.
+  An unknown skill is an error.
+- Other recent work counts for each skill that its exercise names, or that lists it. Older exercises
+  aren't looked up, so they count just for the skills that list them.
 - An attempt that's dated in the future is recent. Dates are printed in UTC.
 - A call gets 3 tries of 10 seconds each, and the whole run gives up after the tutor's 5 minutes.
 - `--days` is at most 36,500.

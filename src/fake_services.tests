@@ -1,13 +1,14 @@
 // Both services, as README.md describes them. They know one student, ann.
 import json { Json }
 import server/scenarios { FakeResponse, PeerRequest, Peers }
-import ./attempts { Attempt }
+import ./attempts { Attempt, ExerciseId }
 import ./skills { Exercise, Skill }
 
 pub data World {
   skills: List<Skill> = [],
-  unlisted: List<Exercise> = [],  // exercises that no skill lists
-  attempts: List<Attempt> = [],   // newest first
+  unlisted: List<Exercise> = [],   // exercises that can be looked up, even if no skill lists them
+  unknown: List<ExerciseId> = [],  // exercises that can't be looked up, even if a skill lists them
+  attempts: List<Attempt> = [],    // newest first
   page_size: Size = 2,
 }
 
@@ -39,6 +40,7 @@ fn World.practice(self, request: PeerRequest) -> Text? {
 
 // What the curriculum answers when it's asked for an exercise.
 pub fn World.exercise(self, id: Str) -> Exercise? {
+  if @unknown.any(gone => gone == id) { return none }
   exercises = @skills.flat_map(skill => skill.exercises) + @unlisted
   exercises.first_where(exercise => exercise.id == id)
 }

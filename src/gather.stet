@@ -15,6 +15,7 @@ pub fn gather(source: Practice, course: Curriculum, since: Moment) -> Survey {
   mistakes = recent.filter(work => work.is_mistake())
   var suspects = course.skills_behind(mistakes.flat_map(work => work.exercise.skills))
   add_unlisted_exercises(edit suspects, recent)
+  drop_unmapped_exercises(edit suspects, Set.of(unmapped))
 
   attempted = source.attempted()
   for _, skill in suspects {
@@ -47,5 +48,13 @@ fn add_unlisted_exercises(edit suspects: Map<SkillId, Skill>, recent: [Work]) {
         skill.exercises.push(work.exercise)
       }
     }
+  }
+}
+
+// A skill may still list an exercise that the curriculum can't find. The brief says that such an
+// exercise is left out, so it mustn't count.
+fn drop_unmapped_exercises(edit suspects: Map<SkillId, Skill>, unmapped: Set<ExerciseId>) {
+  for _, edit skill in suspects {
+    skill.exercises.retain(exercise => not unmapped.has(exercise.id))
   }
 }

@@ -121,6 +121,14 @@ test "an exercise that its skill no longer lists still counts, and an unknown on
   })
 }
 
+test "an exercise that's said to be left out isn't counted, though its skill still lists it" {
+  with_world(World { ..world_of(marked("a", "xxx")), unknown: ["a1"] }, () => {
+    printed = run_command("ann").stdout
+    expect printed.contains("in the curriculum: a1\n") and not printed.contains("[a1]")
+    expect printed.contains("No likely gap") and printed.contains("A: 2 exercises")
+  })
+}
+
 test "a token goes to its own service and nowhere else" {
   with_world(old_gap(), () => {
     calls = checkpoint()
@@ -143,7 +151,7 @@ test "at any page size, the brief is that of a model that sees everything" (plan
   expect_models_brief(plan.world())
 }
 
-const seed_count = 60
+const seed_count = 150
 
 test "in wide worlds too, the brief is the model's" {
   set_time_limit(120s)
@@ -166,7 +174,7 @@ test "those worlds reach each part of the brief, and overflow each list" {
     expect lines.any(line => line.contains(part))
   }
 
-  for list in ["Also weak", "Other likely gaps", "Also:", "Looks solid"] {
+  for list in ["Left out", "Also weak", "Other likely gaps", "Also:", "Looks solid"] {
     expect lines.any(line => line.contains(list) and line.ends_with(" more"))
     expect lines.any(line => line.contains(list) and not line.ends_with(" more"))
   }

@@ -49,7 +49,9 @@ fn marks_of(world: World) -> List<Mark> {
 }
 
 fn counts_for(mark: Mark, skill: Skill) -> Bool {
-  skill.exercises.any(exercise => exercise.id == mark.id)
+  is_listed = skill.exercises.any(exercise => exercise.id == mark.id)
+  if not mark.is_recent() { return is_listed }
+  mark.exercise is not none and (is_listed or mark.skills().has(skill.id))
 }
 
 // ## The skills

@@ -76,8 +76,11 @@ pub fn wide_world(seed: u32) -> World {
   var rng = random.new(seed)
   ids = List.filled_by(one_of(edit rng, [5, 12, 16]), at => SkillId("s{at}"))
   exercises = random_exercises(edit rng, ids)
+  unknown = one_of(edit rng, [0, 5, 25])
   World {
     skills: random_skills(edit rng, ids, exercises),
+    unlisted: exercises,
+    unknown: exercises.filter(_ => chance(edit rng, unknown)).map(exercise => exercise.id),
     attempts: random_attempts(edit rng, exercises),
     page_size: one_of(edit rng, [1, 3, 10, 50, 1000]),
   }
@@ -99,7 +102,9 @@ fn random_skills(edit rng: Rng, ids: [SkillId], exercises: [Exercise]) -> List<S
     if at > 0 and chance(edit rng, chained) { prerequisites.push(ids[at - 1]) }
     while chance(edit rng, 15) { prerequisites.push(one_of(edit rng, ids)) }
 
-    listed = exercises.filter(exercise => exercise.skills.has(ids[at]))
+    // A skill may leave out an exercise that names it, list one that doesn't, or list one twice.
+    var listed = exercises.filter(exercise => exercise.skills.has(ids[at]) and chance(edit rng, 90))
+    while chance(edit rng, 20) { listed.push(one_of(edit rng, exercises)) }
     Skill { id: ids[at], name: "Skill {ids.size - at}", prerequisites, exercises: listed }
   })
 }

@@ -16,6 +16,20 @@ pub type Assessment {
   claim every id, piece in @evidence { piece.exercise == id }
   // Too little evidence is called untested, and never weak.
   claim (@standing == :untested) == (@evidence.size < 3)
+  claim @standing == standing_on(@evidence.values())
+
+pub spec fn standing_on(evidence: [Evidence]) -> Standing {
+  if evidence.size < 3 { return :untested }
+  if evidence.sum(piece => piece.outcome.credit) < 60 * evidence.size { :weak } else { :solid }
+}
+
+// The pieces that a skill is judged on: all of its recent ones, and older ones to make up three.
+pub spec fn counted(skill: Skill, newest_first: [Evidence], since: Moment) -> [Evidence] {
+  oldest = newest_first.last() else return []
+  newer = counted(skill, newest_first[..newest_first.size - 1], since)
+  is_needed = oldest.last_tried >= since or newer.size < 3
+  if skill.lists(oldest.exercise) and is_needed { newer + [oldest] } else { newer }
+}
 
 fn total_credit(evidence: [Evidence]) -> Int { evidence.sum(piece => piece.outcome.credit) }
 
@@ -34,6 +48,8 @@ fn judge(evidence: [Evidence]) -> Standing {
 // Judges a skill on all of its recent exercises. If those are too few, the newest of its older ones
 // make up the number.
 pub fn assess(skill: Skill, past: History, since: Moment) -> Assessment {
+  claim result.evidence.values() == counted(skill, past.evidence.values(), since)
+
   // The evidence is the student's own work on this skill.
   claim every id, piece in result.evidence {
     past.evidence.get(id) == piece and skill.exercises.any(exercise => exercise.id == id)
@@ -46,21 +62,61 @@ pub fn assess(skill: Skill, past: History, since: Moment) -> Assessment {
     }
   }
 
+  // Old work only ever makes up the number.
+  claim every _, piece in result.evidence { piece.last_tried >= since or result.evidence.size <= 3 }
+
   newest_first =
     skill.exercises.filter_map(exercise => past.evidence.position(exercise.id)).sorted()
 
   var evidence = Map<ExerciseId, Evidence>()
+  spec pieces = past.evidence.values()
+  spec var passed = 0
+  prove every position in newest_first {
+    0 <= position < pieces.size and skill.lists(pieces[position].exercise)
+  }
+
+  prove every position, piece in pieces { past.evidence.position(piece.exercise) == position }
+  prove every position, piece in pieces {
+    if skill.lists(piece.exercise) { newest_first.has(position) }
+  }
+
   for at, position in newest_first {
+    invariant passed == if at == 0 { 0 } else { newest_first[at - 1] + 1 }
+    invariant 0 <= passed <= pieces.size
+    invariant evidence.values() == counted(skill, pieces[..passed], since)
+    invariant every id, piece in evidence {
+      past.evidence.position(id) is some(place) and place < passed and pieces[place] == piece
+    }
+
+    invariant every _, piece in evidence { piece.last_tried >= since or evidence.size <= 3 }
     invariant every done in newest_first[..at] {
       evidence.has(past.evidence.key_at(done))
         or (past.evidence.value_at(done).last_tried < since and evidence.size >= 3)
     }
 
     piece = past.evidence.value_at(position)
+    prove if passed <= position {
+      counted(skill, pieces[..position], since) == counted(skill, pieces[..passed], since)
+    } by {
+      others_dont_count(skill, pieces, since, passed, position)
+    }
+
+    prove if passed <= position { not evidence.has(piece.exercise) }
+    spec passed = position + 1
     if piece.is_recent(since) or evidence.size < min_exercises { evidence[piece.exercise] = piece }
   }
 
+  proof others_dont_count(skill, pieces, since, passed, pieces.size)
   Assessment { standing: judge(evidence.values()), evidence }
+}
+
+proof fn others_dont_count(skill: Skill, pieces: [Evidence], since: Moment, from: Int, to: Int) {
+  require 0 <= from <= to <= pieces.size
+  require every at in from..to { not skill.lists(pieces[at].exercise) }
+
+  claim counted(skill, pieces[..to], since) == counted(skill, pieces[..from], since)
+
+  if from < to { others_dont_count(skill, pieces, since, from, to - 1) }
 }
 
 // Rounds down, so that a weak skill never shows the pass mark.

@@ -17,11 +17,19 @@ pub data Evidence {
 pub fn Evidence.is_recent(self, since: Moment) -> Bool { @last_tried >= since }
 
 pub type History {
-  pub readonly evidence: Map<ExerciseId, Evidence> = Map(),  // newest first
-  pub readonly seen: Set<ExerciseId> = Set(),                // includes voided exercises
+  pub readonly evidence: Map<ExerciseId, Evidence> = Map(),
+  pub readonly seen: Set<ExerciseId> = Set(),  // includes voided exercises
   read_back_to: Moment? = none,
 }
   claim every id, piece in @evidence { piece.exercise == id and @seen.has(id) }
+  claim every _, piece in @evidence { @read_back_to is some(oldest) and oldest <= piece.last_tried }
+  claim is_newest_first(@evidence.values())
+
+pub spec fn is_newest_first(pieces: [Evidence]) -> Bool {
+  every older in 0..pieces.size {
+    every newer in 0..older { pieces[newer].last_tried >= pieces[older].last_tried }
+  }
+}
 
 pub data OutOfOrder {}
 

@@ -12,3 +12,7 @@ pub data Skill is Json {
   prerequisites: List<SkillId>,
   exercises: List<Exercise>,
 }
+
+pub spec fn Skill.lists(self, id: ExerciseId) -> Bool {
+  any exercise in @exercises { exercise.id == id }
+}

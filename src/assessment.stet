@@ -1,4 +1,6 @@
 // Chooses the evidence that a skill is judged on, and judges it.
+part proofs/assessment
+
 import ./attempts { ExerciseId }
 import ./history { Evidence, History }
 import ./skills { Skill }
@@ -110,15 +112,6 @@ pub fn assess(skill: Skill, past: History, since: Moment) -> Assessment {
   Assessment { standing: judge(evidence.values()), evidence }
 }
 
-proof fn others_dont_count(skill: Skill, pieces: [Evidence], since: Moment, from: Int, to: Int) {
-  require 0 <= from <= to <= pieces.size
-  require every at in from..to { not skill.lists(pieces[at].exercise) }
-
-  claim counted(skill, pieces[..to], since) == counted(skill, pieces[..from], since)
-
-  if from < to { others_dont_count(skill, pieces, since, from, to - 1) }
-}
-
 // Rounds down, so that a weak skill never shows the pass mark.
 pub fn Assessment.percent(self) -> Int {
   require @standing != :untested
@@ -135,6 +128,17 @@ pub fn needs_older_attempts(
   since: Moment,
   attempted: Set<ExerciseId>,
 ) -> Bool {
+  claim result == not is_settled(skill, past, since, attempted)
+
+  // Three recent exercises are always enough.
+  claim if past.has_sittings_since(since)
+      and past.evidence.values()
+          .count(piece => skill.lists(piece.exercise) and piece.last_tried >= since)
+        >= 3 {
+    not result
+  }
+
+  proof recent_work_comes_first(skill, past.evidence.values(), since)
   so_far = assess(skill, past, since)
 
   // Having seen an exercise isn't enough, since a graded try may lie behind a voided one.
@@ -143,4 +147,39 @@ pub fn needs_older_attempts(
   )
   has_cut_sitting = so_far.evidence.any((_, piece) => not past.has_sittings_since(piece.last_tried))
   (so_far.standing == :untested and has_unread) or has_cut_sitting
+}
+
+pub spec fn is_settled(
+  skill: Skill,
+  past: History,
+  since: Moment,
+  attempted: Set<ExerciseId>,
+) -> Bool {
+  evidence = counted(skill, past.evidence.values(), since)
+  has_all = every exercise in skill.exercises {
+    past.evidence.has(exercise.id) or not attempted.has(exercise.id)
+  }
+
+  (evidence.size >= 3 or has_all)
+    and every piece in evidence { past.has_sittings_since(piece.last_tried) }
+}
+
+// Once paging stops for a skill, no older attempts can change its evidence, and so its verdict.
+// - It believes that the attempted list has every exercise that's still to be found.
+pub proof fn settled_is_final(
+  skill: Skill,
+  past: History,
+  further: History,
+  since: Moment,
+  attempted: Set<ExerciseId>,
+) {
+  require past.has_sittings_since(since), is_settled(skill, past, since, attempted)
+  require further.continues(past)
+  require every id, _ in further.evidence { past.evidence.has(id) or attempted.has(id) }
+
+  claim counted(skill, further.evidence.values(), since)
+    == counted(skill, past.evidence.values(), since)
+  claim is_settled(skill, further, since, attempted)
+
+  settled_up_to(skill, past, further, since, attempted, further.evidence.size)
 }

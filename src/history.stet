@@ -51,6 +51,9 @@ pub fn History.add(edit self, attempt: Attempt) {
     @evidence.get(id) is some(after) and after.outcome.credit <= before.outcome.credit
   }
 
+  // However many attempts are added, a sitting that was read whole stays as it was.
+  claim @continues(old self)
+
   if @read_back_to is some(oldest) and attempt.at > oldest { fail OutOfOrder {} }
   @read_back_to = attempt.at
   @seen.add(attempt.exercise)
@@ -82,4 +85,43 @@ pub fn History.has_sittings_since(self, time: Moment) -> Bool {
 
 pub fn History.recent(self, since: Moment) -> List<Evidence> {
   @evidence.values().filter(piece => piece.is_recent(since))
+}
+
+// ## What reading further can change
+
+// Each piece keeps its place and its date, one whose sitting was whole doesn't change at all, and
+// any new piece is at least as old as all that had been read.
+pub spec fn History.continues(self, start: History) -> Bool {
+  oldest = start.read_back_to else return true
+  had = start.evidence.values()
+  has = @evidence.values()
+  @read_back_to is some(reached)
+    and reached <= oldest
+    and had.size <= has.size
+    and (every at in had.size..has.size { has[at].last_tried <= oldest })
+    and every at, piece in had {
+      has[at].exercise == piece.exercise
+        and has[at].last_tried == piece.last_tried
+        and if start.has_sittings_since(piece.last_tried) { has[at] == piece }
+    }
+}
+
+pub proof fn continuing_twice(start: History, middle: History, end: History) {
+  require middle.continues(start), end.continues(middle)
+
+  claim end.continues(start)
+}
+
+// Once the recent period has been read, no older attempts can change the recent work.
+pub proof fn recent_work_is_final(past: History, further: History, since: Moment) {
+  require past.has_sittings_since(since), further.continues(past)
+
+  claim further.recent(since) == past.recent(since)
+
+  had = past.evidence.values()
+  has = further.evidence.values()
+  prove every count in 0..=has.size {
+    has[..count].filter(piece => piece.is_recent(since))
+      == had[..min(count, had.size)].filter(piece => piece.is_recent(since))
+  }
 }

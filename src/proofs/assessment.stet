@@ -1,0 +1,72 @@
+// Lemmas about `counted`, each by induction on the pieces of evidence.
+part of assessment
+
+proof fn others_dont_count(skill: Skill, pieces: [Evidence], since: Moment, from: Int, to: Int) {
+  require 0 <= from <= to <= pieces.size
+  require every at in from..to { not skill.lists(pieces[at].exercise) }
+
+  claim counted(skill, pieces[..to], since) == counted(skill, pieces[..from], since)
+
+  if from < to { others_dont_count(skill, pieces, since, from, to - 1) }
+}
+
+proof fn settled_up_to(
+  skill: Skill,
+  past: History,
+  further: History,
+  since: Moment,
+  attempted: Set<ExerciseId>,
+  count: Int,
+) {
+  require past.has_sittings_since(since), is_settled(skill, past, since, attempted)
+  require further.continues(past)
+  require every id, _ in further.evidence { past.evidence.has(id) or attempted.has(id) }
+  require 0 <= count <= further.evidence.size
+
+  claim counted(skill, further.evidence.values()[..count], since)
+    == counted(skill, past.evidence.values()[..min(count, past.evidence.size)], since)
+
+  if count > 0 {
+    settled_up_to(skill, past, further, since, attempted, count - 1)
+  }
+
+  if count <= past.evidence.size {
+    counted_stays_counted(skill, past.evidence.values(), since, count)
+  } else {
+    // This piece is new, so it's old and it's on the attempted list.
+    found = further.evidence.values()[count - 1]
+    prove every at in 0..past.evidence.size {
+      past.evidence.key_at(at) == further.evidence.key_at(at)
+    }
+
+    prove found.exercise == further.evidence.key_at(count - 1)
+    prove not past.evidence.has(found.exercise)
+    prove attempted.has(found.exercise)
+    prove found.last_tried < since
+  }
+}
+
+proof fn counted_stays_counted(skill: Skill, pieces: [Evidence], since: Moment, count: Int) {
+  require 0 <= count <= pieces.size
+
+  claim counted(skill, pieces[..count], since).is_prefix_of(counted(skill, pieces, since))
+
+  if count < pieces.size {
+    counted_stays_counted(skill, pieces[..pieces.size - 1], since, count)
+  }
+}
+
+proof fn recent_work_comes_first(skill: Skill, pieces: [Evidence], since: Moment) {
+  require history.is_newest_first(pieces)
+
+  spec recent = pieces.count(piece => skill.lists(piece.exercise) and piece.last_tried >= since)
+  spec evidence = counted(skill, pieces, since)
+  claim evidence.size >= recent
+  claim if recent >= 3 or every piece in pieces { piece.last_tried >= since } {
+    every piece in evidence { piece.last_tried >= since }
+  }
+
+  if pieces.size > 0 {
+    recent_work_comes_first(skill, pieces[..pieces.size - 1], since)
+  }
+}

@@ -174,8 +174,7 @@ pub proof fn settled_is_final(
   attempted: Set<ExerciseId>,
 ) {
   require past.has_sittings_since(since), is_settled(skill, past, since, attempted)
-  require further.continues(past)
-  require every id, _ in further.evidence { past.evidence.has(id) or attempted.has(id) }
+  require further.continues(past), further.is_within(attempted)
 
   claim counted(skill, further.evidence.values(), since)
     == counted(skill, past.evidence.values(), since)

@@ -1,5 +1,5 @@
 // Asks the two services for what a brief needs, and joins their answers.
-import ./assessment { needs_older_attempts }
+import ./assessment { is_settled, needs_older_attempts, settled_is_final }
 import ./attempts { ExerciseId }
 import ./curriculum { Curriculum }
 import ./history { Evidence }
@@ -8,6 +8,15 @@ import ./skills { Skill, SkillId }
 import ./survey { Survey, Work }
 
 pub fn gather(source: Practice, course: Curriculum, since: Moment) -> Survey {
+  // Paging stops early only when older attempts can't change the recent work, or any skill's
+  // evidence (see history.recent_work_is_final and assessment.settled_is_final).
+  claim if succeeds and not result.has_last_page {
+    result.past.has_sittings_since(since)
+      and if result.past.is_within(result.attempted) {
+        every _, skill in result.skills { is_settled(skill, result.past, since, result.attempted) }
+      }
+  }
+
   var feed = Feed()
   feed.read_while(source, past => not past.has_sittings_since(since))
 
@@ -18,11 +27,53 @@ pub fn gather(source: Practice, course: Curriculum, since: Moment) -> Survey {
   drop_unmapped_exercises(edit suspects, Set.of(unmapped))
 
   attempted = source.attempted()
-  for _, skill in suspects {
-    feed.read_while(source, past => needs_older_attempts(skill, past, since, attempted))
-  }
+  page_back(edit feed, source, suspects, since, attempted)
 
-  Survey { since, past: feed.past, attempted, recent, unmapped, skills: suspects }
+  Survey {
+    since,
+    has_last_page: proof_only(feed.is_finished()),
+    past: feed.past,
+    attempted,
+    recent,
+    unmapped,
+    skills: suspects,
+  }
+}
+
+fn page_back(
+  edit feed: Feed,
+  source: Practice,
+  suspects: Map<SkillId, Skill>,
+  since: Moment,
+  attempted: Set<ExerciseId>,
+) {
+  proved require feed.is_finished() or feed.past.has_sittings_since(since)
+  claim if succeeds { has_enough(feed, suspects.values(), since, attempted) }
+
+  for at in 0..suspects.size {
+    invariant has_enough(feed, suspects.values()[..at], since, attempted)
+
+    spec before = feed.past
+    skill = suspects.value_at(at)
+    feed.read_while(source, past => needs_older_attempts(skill, past, since, attempted))
+
+    // Reading on for this skill doesn't unsettle the earlier ones.
+    prove every earlier in suspects.values()[..at] {
+      if not feed.is_finished() and feed.past.is_within(attempted) {
+        is_settled(earlier, feed.past, since, attempted)
+      }
+    } by {
+      settled_is_final(earlier, before, feed.past, since, attempted)
+    }
+  }
+}
+
+spec fn has_enough(feed: Feed, skills: [Skill], since: Moment, attempted: Set<ExerciseId>) -> Bool {
+  feed.is_finished()
+    or (feed.past.has_sittings_since(since)
+      and if feed.past.is_within(attempted) {
+        every skill in skills { is_settled(skill, feed.past, since, attempted) }
+      })
 }
 
 // Returns the work on the exercises that the curriculum knows, and the ids of the others.

@@ -89,6 +89,11 @@ pub fn History.recent(self, since: Moment) -> List<Evidence> {
 
 // ## What reading further can change
 
+// The practice service promises this of its list of attempted exercises.
+pub spec fn History.is_within(self, attempted: Set<ExerciseId>) -> Bool {
+  every id, _ in @evidence { attempted.has(id) }
+}
+
 // Each piece keeps its place and its date, one whose sitting was whole doesn't change at all, and
 // any new piece is at least as old as all that had been read.
 pub spec fn History.continues(self, start: History) -> Bool {

@@ -52,12 +52,26 @@ pub type Feed { pub readonly past: History, pager: Pager }
 
 pub fn Feed.new() -> Feed { Feed { past: History(), pager: Pager { list: "attempts" } } }
 
+pub spec fn Feed.is_finished(self) -> Bool { not @pager.has_more }
+
 pub fn Feed.read_while(edit self, source: Practice, needs_more: fn(History) -> Bool) {
+  claim if succeeds { @is_finished() or not needs_more(@past) }
+  claim if succeeds { @past.continues(old @past) }
+  claim if (old self).is_finished() { @is_finished() }
+
   while @pager.has_more and needs_more(@past) {
+    invariant @past.continues(old @past)
+    invariant if (old self).is_finished() { @is_finished() }
+
     for attempt in @pager.read<Attempt>(source) {
+      invariant @past.continues(old @past)
+
+      spec before = @past
       @past.add(attempt) catch history.OutOfOrder {} {
         fail source.failure(@pager.list, "they aren't listed newest first")
       }
+
+      proof history.continuing_twice(old @past, before, @past)
     }
   }
 }

@@ -4,7 +4,7 @@ import ./attempts { ExerciseId }
 import ./curriculum { Curriculum }
 import ./history { Evidence }
 import ./practice { Feed, Practice }
-import ./skills { Skill, SkillId }
+import ./skills { Exercise, Skill, SkillId }
 import ./survey { Survey, Work }
 
 pub fn gather(source: Practice, course: Curriculum, since: Moment) -> Survey {
@@ -15,6 +15,29 @@ pub fn gather(source: Practice, course: Curriculum, since: Moment) -> Survey {
       and if result.past.is_within(result.attempted) {
         every _, skill in result.skills { is_settled(skill, result.past, since, result.attempted) }
       }
+  }
+
+  // An exercise that's said to be left out is in no skill, so no verdict can count it.
+  claim if succeeds {
+    every id in result.unmapped {
+      every _, skill in result.skills { not skill.lists(id) }
+    }
+  }
+
+  // The other recent work counts for each skill that its exercise names.
+  claim if succeeds {
+    every work in result.recent {
+      not result.unmapped.has(work.exercise.id) and is_listed(work.exercise, result.skills)
+    }
+  }
+
+  // No skill behind a recent mistake is missing.
+  claim if succeeds {
+    curriculum.has_all_prerequisites(result.skills) and every work in result.recent {
+      if work.is_mistake() {
+        every id in work.exercise.skills { result.skills.has(id) }
+      }
+    }
   }
 
   var feed = Feed()
@@ -78,9 +101,23 @@ spec fn has_enough(feed: Feed, skills: [Skill], since: Moment, attempted: Set<Ex
 
 // Returns the work on the exercises that the curriculum knows, and the ids of the others.
 fn look_up(course: Curriculum, pieces: [Evidence]) -> (List<Work>, List<ExerciseId>) {
+  proved require every later in 0..pieces.size {
+    every at in 0..later { pieces[at].exercise != pieces[later].exercise }
+  }
+
+  claim if succeeds {
+    every work in result.0 { not result.1.has(work.exercise.id) }
+  }
+
   exercises = course.exercises(pieces.map(piece => piece.exercise))
   var mapped = List<Work>(), unmapped = List<ExerciseId>()
   for at, evidence in pieces {
+    invariant every work in mapped { not unmapped.has(work.exercise.id) }
+    invariant every later in at..pieces.size {
+      not unmapped.has(pieces[later].exercise)
+        and every work in mapped { work.exercise.id != pieces[later].exercise }
+    }
+
     match exercises[at] {
       some(exercise) => mapped.push(Work { exercise, evidence })
       none => unmapped.push(evidence.exercise)
@@ -90,10 +127,32 @@ fn look_up(course: Curriculum, pieces: [Evidence]) -> (List<Work>, List<Exercise
   (mapped, unmapped)
 }
 
+spec fn is_listed(exercise: Exercise, suspects: Map<SkillId, Skill>) -> Bool {
+  every id in exercise.skills {
+    if suspects.get(id) is some(skill) { skill.lists(exercise.id) }
+  }
+}
+
+spec fn has_same_skills(a: Map<SkillId, Skill>, b: Map<SkillId, Skill>) -> Bool {
+  every id: SkillId { a.get(id)?.prerequisites == b.get(id)?.prerequisites }
+}
+
 // A skill may have stopped listing an exercise that still names it. Recent work on that counts too.
 fn add_unlisted_exercises(edit suspects: Map<SkillId, Skill>, recent: [Work]) {
-  for work in recent {
-    for id in work.exercise.skills {
+  claim has_same_skills(suspects, old suspects)
+  claim every work in recent { is_listed(work.exercise, suspects) }
+
+  for done, work in recent {
+    invariant has_same_skills(suspects, old suspects)
+    invariant every earlier in recent[..done] { is_listed(earlier.exercise, suspects) }
+
+    for at, id in work.exercise.skills {
+      invariant has_same_skills(suspects, old suspects)
+      invariant every earlier in recent[..done] { is_listed(earlier.exercise, suspects) }
+      invariant every named in work.exercise.skills[..at] {
+        if suspects.get(named) is some(suspect) { suspect.lists(work.exercise.id) }
+      }
+
       edit skill = suspects.get(id) else continue
       if not skill.exercises.any(listed => listed.id == work.exercise.id) {
         skill.exercises.push(work.exercise)
@@ -105,7 +164,24 @@ fn add_unlisted_exercises(edit suspects: Map<SkillId, Skill>, recent: [Work]) {
 // A skill may still list an exercise that the curriculum can't find. The brief says that such an
 // exercise is left out, so it mustn't count.
 fn drop_unmapped_exercises(edit suspects: Map<SkillId, Skill>, unmapped: Set<ExerciseId>) {
-  for _, edit skill in suspects {
-    skill.exercises.retain(exercise => not unmapped.has(exercise.id))
+  claim has_same_skills(suspects, old suspects)
+  claim every id, skill in suspects {
+    (old suspects).get(id) is some(was) and every exercise: ExerciseId {
+      skill.lists(exercise) == (was.lists(exercise) and not unmapped.has(exercise))
+    }
+  }
+
+  for at in 0..suspects.size {
+    invariant suspects.keys() == (old suspects).keys()
+    invariant every place in 0..suspects.size {
+      was = (old suspects).value_at(place)
+      skill = suspects.value_at(place)
+      skill.prerequisites == was.prerequisites and every exercise: ExerciseId {
+        skill.lists(exercise)
+          == (was.lists(exercise) and not (place < at and unmapped.has(exercise)))
+      }
+    }
+
+    suspects.value_at(at).exercises.retain(exercise => not unmapped.has(exercise.id))
   }
 }

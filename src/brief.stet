@@ -11,6 +11,8 @@ const max_detailed = 3
 const max_named = 6
 
 pub fn write(student: Str, known: Survey) -> Text {
+  proved require known.is_complete()
+
   var lines: List<Text> = ["Lesson brief for {student}"]
   lines += summary(known)
   if known.recent.any(work => work.is_mistake()) { lines += findings(diagnose(known)) }

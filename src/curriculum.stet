@@ -20,16 +20,10 @@ pub fn Curriculum.exercises(self, ids: [ExerciseId]) -> List<Exercise?> {
   tasks.map(ids, max_tasks: max_calls_at_once, id => @exercise(id))
 }
 
-pub spec fn has_all_prerequisites(skills: Map<SkillId, Skill>) -> Bool {
-  every _, skill in skills {
-    every id in skill.prerequisites { skills.has(id) }
-  }
-}
-
 // Returns these skills and all that they build on, asking for each one once.
 pub fn Curriculum.skills_behind(self, starts: [SkillId]) -> Map<SkillId, Skill> {
   claim if succeeds {
-    has_all_prerequisites(result) and every id in starts { result.has(id) }
+    skills.has_all_prerequisites(result) and every id in starts { result.has(id) }
   }
 
   var found = Map<SkillId, Skill>(), wanted = Set.of(starts)

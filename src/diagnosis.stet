@@ -44,6 +44,8 @@ spec fn is_sound(finding: Finding, known: Survey) -> Bool {
 
 // In each list, the skills that could explain the most mistakes come first.
 pub fn diagnose(known: Survey) -> Diagnosis {
+  proved require known.is_complete()
+
   claim every finding in result.gaps {
     is_sound(finding, known) and finding.assessment.evidence.size >= 3
   }
@@ -75,6 +77,8 @@ fn is_earliest(finding: Finding, weak: [Finding]) -> Bool {
 }
 
 fn unexplained_mistakes(known: Survey, gaps: [Finding]) -> List<Work> {
+  proved require known.is_complete()
+
   known.mistakes().filter(mistake => {
     needs = known.with_prerequisites(mistake.exercise.skills)
     not gaps.any(gap => needs.has(gap.id))
@@ -82,6 +86,8 @@ fn unexplained_mistakes(known: Survey, gaps: [Finding]) -> List<Work> {
 }
 
 fn suspects(known: Survey) -> List<Finding> {
+  proved require known.is_complete()
+
   claim every finding in result { is_sound(finding, known) }
 
   mistakes = known.mistakes()

@@ -31,14 +31,7 @@ pub fn gather(source: Practice, course: Curriculum, since: Moment) -> Survey {
     }
   }
 
-  // No skill behind a recent mistake is missing.
-  claim if succeeds {
-    curriculum.has_all_prerequisites(result.skills) and every work in result.recent {
-      if work.is_mistake() {
-        every id in work.exercise.skills { result.skills.has(id) }
-      }
-    }
-  }
+  claim if succeeds { result.is_complete() }
 
   var feed = Feed()
   feed.read_while(source, past => not past.has_sittings_since(since))

@@ -16,3 +16,9 @@ pub data Skill is Json {
 pub spec fn Skill.lists(self, id: ExerciseId) -> Bool {
   any exercise in @exercises { exercise.id == id }
 }
+
+pub spec fn has_all_prerequisites(skills: Map<SkillId, Skill>) -> Bool {
+  every _, skill in skills {
+    every id in skill.prerequisites { skills.has(id) }
+  }
+}

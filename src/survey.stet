@@ -1,8 +1,10 @@
 // All that's known about a student, joined to the part of the curriculum that it touches.
+part proofs/survey
+
 import graph
 import ./attempts { ExerciseId }
 import ./history { Evidence, History }
-import ./skills { Exercise, Skill, SkillId }
+import ./skills { Exercise, Skill, SkillId, has_all_prerequisites }
 
 // An exercise, and how it went.
 pub data Work { exercise: Exercise, evidence: Evidence }
@@ -19,11 +21,45 @@ pub data Survey {
   has_last_page: ProofOnly<Bool> = proof_only(false),  // whether `past` is the whole history
 }
 
+// No skill behind a recent mistake is missing.
+pub spec fn Survey.is_complete(self) -> Bool {
+  has_all_prerequisites(@skills) and every work in @recent {
+    if work.is_mistake() {
+      every id in work.exercise.skills { @skills.has(id) }
+    }
+  }
+}
+
 pub fn Survey.mistakes(self) -> List<Work> { @recent.filter(work => work.is_mistake()) }
+
+// Whether `id` is one of `starts`, or a chain of prerequisites leads to it from one of them.
+pub spec fn Survey.needs(self, starts: [SkillId], id: SkillId) -> Bool {
+  any chain: Chain { @needs_within(starts, id, chain.links) }
+}
+
+spec data Chain { links: Int }
+
+spec fn Survey.needs_within(self, starts: [SkillId], id: SkillId, links: Int) -> Bool {
+  decreases max(links, 0)
+
+  starts.has(id)
+    or links > 0 and any later, skill in @skills {
+      skill.prerequisites.has(id) and @needs_within(starts, later, links - 1)
+    }
+}
 
 // Returns these skills and all that they build on, directly or not.
 pub fn Survey.with_prerequisites(self, ids: [SkillId]) -> Set<SkillId> {
-  graph.reachable(ids, id => @skills[id].prerequisites)
+  proved require has_all_prerequisites(@skills) and every id in ids { @skills.has(id) }
+  claim every id: SkillId { result.has(id) == @needs(ids, id) }
+
+  found = graph.reachable(ids, id => @skills[id].prerequisites)
+  prove every count in 0..=found.size {
+    every at in 0..count { @skills.has(found.keys()[at]) }
+  }
+
+  proof search_is_exact(self, ids, found.keys())
+  found
 }
 
 // Picks exercises to check a skill with. Those that involve the fewest skills come first, since a

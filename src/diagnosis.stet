@@ -1,5 +1,7 @@
 // Finds the earliest weak skills that could explain the recent mistakes.
-import ./assessment { Assessment, assess }
+part proofs/diagnosis
+
+import ./assessment { Assessment, Standing, assess, counted, standing_on }
 import ./skills { Exercise, Skill, SkillId }
 import ./survey { Survey, Work }
 
@@ -42,9 +44,52 @@ spec fn is_sound(finding: Finding, known: Survey) -> Bool {
   is_own_work and every exercise in finding.checks { not known.attempted.has(exercise.id) }
 }
 
+spec fn has_standing(known: Survey, id: SkillId, standing: Standing) -> Bool {
+  known.skills.get(id) is some(skill)
+    and standing_on(counted(skill, known.past.evidence.values(), known.since)) == standing
+}
+
+spec fn is_behind_a_mistake(known: Survey, id: SkillId) -> Bool {
+  any work in known.recent {
+    work.evidence.outcome == :missed and known.needs(work.exercise.skills, id)
+  }
+}
+
+spec fn is_suspect(known: Survey, id: SkillId, standing: Standing) -> Bool {
+  has_standing(known, id, standing) and is_behind_a_mistake(known, id)
+}
+
+spec fn is_before(known: Survey, earlier: SkillId, later: SkillId) -> Bool {
+  known.needs([later], earlier) and not known.needs([earlier], later)
+}
+
+spec fn is_gap(known: Survey, id: SkillId) -> Bool {
+  is_suspect(known, id, :weak) and not any other: SkillId {
+    has_standing(known, other, :weak) and is_before(known, other, id)
+  }
+}
+
+spec fn has_skill(findings: [Finding], id: SkillId) -> Bool {
+  any finding in findings { finding.id == id }
+}
+
 // In each list, the skills that could explain the most mistakes come first.
 pub fn diagnose(known: Survey) -> Diagnosis {
   proved require known.is_complete()
+
+  // The gaps are just the weak skills behind a recent mistake that have no weak skill before them.
+  claim every id: SkillId { has_skill(result.gaps, id) == is_gap(known, id) }
+
+  // Every other skill behind a recent mistake is in the list for its standing.
+  claim every id: SkillId {
+    has_skill(result.also_weak, id) == (is_suspect(known, id, :weak) and not is_gap(known, id))
+  }
+
+  claim every id: SkillId {
+    has_skill(result.untested, id) == is_suspect(known, id, :untested)
+  }
+
+  claim every id: SkillId { has_skill(result.solid, id) == is_suspect(known, id, :solid) }
 
   claim every finding in result.gaps {
     is_sound(finding, known) and finding.assessment.evidence.size >= 3
@@ -61,15 +106,25 @@ pub fn diagnose(known: Survey) -> Diagnosis {
   findings = suspects(known).sorted_by(finding => (-finding.explains, finding.id[..]))
   prove every finding in findings { is_sound(finding, known) }
 
-  weak = findings.filter(finding => finding.assessment.standing == :weak)
+  prove are_the_suspects(findings, known)
+
+  weak = with_standing(findings, :weak)
   gaps = weak.filter(finding => is_earliest(finding, weak))
-  Diagnosis {
-    unexplained: unexplained_mistakes(known, gaps),
-    gaps,
-    also_weak: weak.filter(finding => not is_earliest(finding, weak)),
-    untested: findings.filter(finding => finding.assessment.standing == :untested),
-    solid: findings.filter(finding => finding.assessment.standing == :solid),
+  also_weak = weak.filter(finding => not is_earliest(finding, weak))
+  untested = with_standing(findings, :untested)
+  solid = with_standing(findings, :solid)
+  proof {
+    sorts_by_standing(known, findings, :weak, weak)
+    sorts_by_standing(known, findings, :untested, untested)
+    sorts_by_standing(known, findings, :solid, solid)
+    earliest_are_gaps(known, weak, gaps, also_weak)
   }
+
+  Diagnosis { unexplained: unexplained_mistakes(known, gaps), gaps, also_weak, untested, solid }
+}
+
+fn with_standing(findings: [Finding], standing: Standing) -> List<Finding> {
+  findings.filter(finding => finding.assessment.standing == standing)
 }
 
 fn is_earliest(finding: Finding, weak: [Finding]) -> Bool {
@@ -89,20 +144,34 @@ fn suspects(known: Survey) -> List<Finding> {
   proved require known.is_complete()
 
   claim every finding in result { is_sound(finding, known) }
+  claim are_the_suspects(result, known)
 
   mistakes = known.mistakes()
   needs = mistakes.map(mistake => known.with_prerequisites(mistake.exercise.skills))
 
   var findings = List<Finding>()
   for id, skill in known.skills {
+    invariant every finding in findings { is_sound(finding, known) }
+    invariant every finding in findings { is_accurate(finding, known) }
+    invariant every done, _ in known.skills {
+      if not _rest.has(done) and is_behind_a_mistake(known, done) { has_skill(findings, done) }
+    }
+
     var explains = 0, later_mistakes = List<Work>()
     for at, mistake in mistakes {
+      invariant explains >= 0 and (explains > 0) == any earlier in 0..at { needs[earlier].has(id) }
+
       if not needs[at].has(id) { continue }
       explains += 1
       is_later = not mistake.exercise.skills.has(id)
       if is_later and later_mistakes.size < max_examples { later_mistakes.push(mistake) }
     }
 
+    prove every at, mistake in mistakes {
+      needs[at].has(id) == known.needs(mistake.exercise.skills, id)
+    }
+
+    prove (explains > 0) == is_behind_a_mistake(known, id)
     if explains == 0 { continue }
 
     assessed = assess(skill, known.past, known.since)

@@ -69,6 +69,14 @@ spec fn is_gap(known: Survey, id: SkillId) -> Bool {
   }
 }
 
+spec fn needs_nothing_weak(known: Survey, work: Work) -> Bool {
+  opaque
+
+  not any id: SkillId {
+    has_standing(known, id, :weak) and known.needs(work.exercise.skills, id)
+  }
+}
+
 spec fn has_skill(findings: [Finding], id: SkillId) -> Bool {
   any finding in findings { finding.id == id }
 }
@@ -90,6 +98,14 @@ pub fn diagnose(known: Survey) -> Diagnosis {
   }
 
   claim every id: SkillId { has_skill(result.solid, id) == is_suspect(known, id, :solid) }
+
+  // However the prerequisites are tangled, the tutor isn't told that there's no gap, or that a
+  // mistake is unexplained, while a weak skill lies behind it.
+  claim if result.gaps.is_empty() {
+    every id: SkillId { not is_suspect(known, id, :weak) }
+  }
+
+  claim result.unexplained == known.mistakes().filter(work => needs_nothing_weak(known, work))
 
   claim every finding in result.gaps {
     is_sound(finding, known) and finding.assessment.evidence.size >= 3
@@ -118,6 +134,7 @@ pub fn diagnose(known: Survey) -> Diagnosis {
     sorts_by_standing(known, findings, :untested, untested)
     sorts_by_standing(known, findings, :solid, solid)
     earliest_are_gaps(known, weak, gaps, also_weak)
+    weakness_leads_to_a_gap(known)
   }
 
   Diagnosis { unexplained: unexplained_mistakes(known, gaps), gaps, also_weak, untested, solid }
@@ -133,11 +150,22 @@ fn is_earliest(finding: Finding, weak: [Finding]) -> Bool {
 
 fn unexplained_mistakes(known: Survey, gaps: [Finding]) -> List<Work> {
   proved require known.is_complete()
+  proved require every id: SkillId { has_skill(gaps, id) == is_gap(known, id) }
 
-  known.mistakes().filter(mistake => {
+  claim result == known.mistakes().filter(work => needs_nothing_weak(known, work))
+
+  mistakes = known.mistakes()
+  var unexplained = List<Work>()
+  for at, mistake in mistakes {
+    invariant unexplained == mistakes[..at].filter(work => needs_nothing_weak(known, work))
+
     needs = known.with_prerequisites(mistake.exercise.skills)
-    not gaps.any(gap => needs.has(gap.id))
-  })
+    proof gaps_explain_all_weakness(known, gaps, mistake)
+    prove needs_nothing_weak(known, mistake) == not gaps.any(gap => needs.has(gap.id))
+    if not gaps.any(gap => needs.has(gap.id)) { unexplained.push(mistake) }
+  }
+
+  unexplained
 }
 
 fn suspects(known: Survey) -> List<Finding> {

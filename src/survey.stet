@@ -30,7 +30,11 @@ pub spec fn Survey.is_complete(self) -> Bool {
   }
 }
 
-pub fn Survey.mistakes(self) -> List<Work> { @recent.filter(work => work.is_mistake()) }
+pub fn Survey.mistakes(self) -> List<Work> {
+  claim result == @recent.filter(work => work.evidence.outcome == :missed)
+
+  @recent.filter(work => work.is_mistake())
+}
 
 // Whether `id` is one of `starts`, or a chain of prerequisites leads to it from one of them.
 pub spec fn Survey.needs(self, starts: [SkillId], id: SkillId) -> Bool {

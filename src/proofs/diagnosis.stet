@@ -73,3 +73,65 @@ proof fn earliest_is_gap(known: Survey, weak: [Finding], finding: Finding) {
     if has_standing(known, id, :weak) and is_before(known, id, finding.id) { has_skill(weak, id) }
   }
 }
+
+// Goes through `ids` once, and moves back from `start` to each weak skill that's earlier still.
+spec fn earliest_from(known: Survey, start: SkillId, ids: [SkillId]) -> SkillId {
+  last = ids.last() else return start
+  so_far = earliest_from(known, start, ids[..ids.size - 1])
+  if has_standing(known, last, :weak) and is_before(known, last, so_far) { last } else { so_far }
+}
+
+proof fn nothing_is_earlier(known: Survey, start: SkillId, ids: [SkillId]) {
+  require has_standing(known, start, :weak)
+
+  spec found = earliest_from(known, start, ids)
+  claim has_standing(known, found, :weak) and known.needs([start], found)
+  claim every id in ids {
+    not (has_standing(known, id, :weak) and is_before(known, id, found))
+  }
+
+  survey.skill_needs_itself(known, start)
+  if ids.last() is some(last) {
+    nothing_is_earlier(known, start, ids[..ids.size - 1])
+    so_far = earliest_from(known, start, ids[..ids.size - 1])
+    if is_before(known, last, so_far) {
+      survey.needs_are_passed_on(known, [start], so_far, last)
+      prove every id in ids {
+        if is_before(known, id, last) { is_before(known, id, so_far) }
+      } by {
+        survey.needs_are_passed_on(known, [so_far], last, id)
+        if known.needs([id], so_far) { survey.needs_are_passed_on(known, [last], id, so_far) }
+      }
+    }
+  }
+}
+
+proof fn weakness_leads_to_a_gap(known: Survey) {
+  claim every work in known.recent {
+    every id: SkillId {
+      if work.evidence.outcome == :missed
+          and known.needs(work.exercise.skills, id)
+          and has_standing(known, id, :weak) {
+        any gap: SkillId {
+          is_gap(known, gap) and known.needs(work.exercise.skills, gap)
+        }
+      }
+    }
+  } by {
+    found = earliest_from(known, id, known.skills.keys())
+    nothing_is_earlier(known, id, known.skills.keys())
+    survey.needs_are_passed_on(known, work.exercise.skills, id, found)
+    prove is_gap(known, found)
+  }
+}
+
+proof fn gaps_explain_all_weakness(known: Survey, gaps: [Finding], mistake: Work) {
+  require every id: SkillId { has_skill(gaps, id) == is_gap(known, id) }
+  require known.recent.has(mistake), mistake.is_mistake()
+
+  claim needs_nothing_weak(known, mistake)
+    == not any gap in gaps { known.needs(mistake.exercise.skills, gap.id) }
+
+  weakness_leads_to_a_gap(known)
+  prove every gap in gaps { has_skill(gaps, gap.id) }
+}

@@ -114,3 +114,9 @@ proof fn chain_passes_need_on(
     chain_shows_need(known, starts, id, Chain { links: max(chain.links, 0) + 1 })
   }
 }
+
+pub proof fn skill_needs_itself(known: Survey, id: SkillId) {
+  claim known.needs([id], id)
+
+  chain_shows_need(known, [id], id, Chain { links: 0 })
+}

@@ -17,6 +17,11 @@ pub fn gather(source: Practice, course: Curriculum, since: Moment) -> Survey {
       }
   }
 
+  // No recent work is lost or made up, and paging back leaves none of it out of date.
+  claim if succeeds {
+    accounts_for(result.past.recent(since), result.recent, result.unmapped)
+  }
+
   // An exercise that's said to be left out is in no skill, so no verdict can count it.
   claim if succeeds {
     every id in result.unmapped {
@@ -31,7 +36,7 @@ pub fn gather(source: Practice, course: Curriculum, since: Moment) -> Survey {
     }
   }
 
-  claim if succeeds { result.is_complete() }
+  claim if succeeds { result.since == since and result.is_complete() }
 
   var feed = Feed()
   feed.read_while(source, past => not past.has_sittings_since(since))
@@ -65,13 +70,19 @@ fn page_back(
 ) {
   proved require feed.is_finished() or feed.past.has_sittings_since(since)
   claim if succeeds { has_enough(feed, suspects.values(), since, attempted) }
+  claim if succeeds { feed.past.recent(since) == (old feed.past).recent(since) }
 
   for at in 0..suspects.size {
     invariant has_enough(feed, suspects.values()[..at], since, attempted)
+    invariant feed.past.recent(since) == (old feed.past).recent(since)
 
     spec before = feed.past
     skill = suspects.value_at(at)
     feed.read_while(source, past => needs_older_attempts(skill, past, since, attempted))
+
+    proof if before.has_sittings_since(since) {
+      history.recent_work_is_final(before, feed.past, since)
+    }
 
     // Reading on for this skill doesn't unsettle the earlier ones.
     prove every earlier in suspects.values()[..at] {
@@ -92,6 +103,18 @@ spec fn has_enough(feed: Feed, skills: [Skill], since: Moment, attempted: Set<Ex
       })
 }
 
+spec fn accounts_for(pieces: [Evidence], mapped: [Work], unmapped: [ExerciseId]) -> Bool {
+  opaque
+
+  mapped.size + unmapped.size == pieces.size
+    and (every work in mapped {
+      pieces.has(work.evidence) and work.exercise.id == work.evidence.exercise
+    })
+    and every piece in pieces {
+      unmapped.has(piece.exercise) or any work in mapped { work.evidence == piece }
+    }
+}
+
 // Returns the work on the exercises that the curriculum knows, and the ids of the others.
 fn look_up(course: Curriculum, pieces: [Evidence]) -> (List<Work>, List<ExerciseId>) {
   proved require every later in 0..pieces.size {
@@ -102,9 +125,12 @@ fn look_up(course: Curriculum, pieces: [Evidence]) -> (List<Work>, List<Exercise
     every work in result.0 { not result.1.has(work.exercise.id) }
   }
 
+  claim if succeeds { accounts_for(pieces, result.0, result.1) }
+
   exercises = course.exercises(pieces.map(piece => piece.exercise))
   var mapped = List<Work>(), unmapped = List<ExerciseId>()
   for at, evidence in pieces {
+    invariant accounts_for(pieces[..at], mapped, unmapped)
     invariant every work in mapped { not unmapped.has(work.exercise.id) }
     invariant every later in at..pieces.size {
       not unmapped.has(pieces[later].exercise)

@@ -57,11 +57,11 @@ pub spec fn Feed.is_finished(self) -> Bool { not @pager.has_more }
 pub fn Feed.read_while(edit self, source: Practice, needs_more: fn(History) -> Bool) {
   claim if succeeds { @is_finished() or not needs_more(@past) }
   claim if succeeds { @past.continues(old @past) }
-  claim if (old self).is_finished() { @is_finished() }
+  claim if (old self).is_finished() { identical(self, old self) }
 
   while @pager.has_more and needs_more(@past) {
     invariant @past.continues(old @past)
-    invariant if (old self).is_finished() { @is_finished() }
+    invariant if (old self).is_finished() { identical(self, old self) }
 
     for attempt in @pager.read<Attempt>(source) {
       invariant @past.continues(old @past)

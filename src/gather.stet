@@ -38,6 +38,13 @@ pub fn gather(source: Practice, course: Curriculum, since: Moment) -> Survey {
 
   claim if succeeds { result.since == since and result.is_complete() }
 
+  // No failure to get a page, an exercise or a skill is swallowed.
+  claim if succeeds {
+    practice.Pager.read never failed
+      and Curriculum.exercises never failed
+      and Curriculum.skills never failed
+  }
+
   var feed = Feed()
   feed.read_while(source, past => not past.has_sittings_since(since))
 

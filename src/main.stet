@@ -60,6 +60,9 @@ fn gather_in_time(source: Practice, course: Curriculum, since: Moment) -> Survey
 }
 
 fn main() -> u8 {
+  // A brief is written only once all of its data has come.
+  claim before io.write_stdout(_) { gather returned _ }
+
   options = cli.read<Options>("lesson-brief") catch e { return cli.report(e) }
   (source, course) = (
     Practice { api: practice_client(), student: options.student },

@@ -5,7 +5,7 @@ import ./curriculum { Curriculum }
 import ./history { Evidence }
 import ./practice { Feed, Practice }
 import ./skills { Exercise, Skill, SkillId }
-import ./survey { Survey, Work }
+import ./survey { Survey, Work, covers_mistakes }
 
 pub fn gather(source: Practice, course: Curriculum, since: Moment) -> Survey {
   // Paging stops early only when older attempts can't change the recent work, or any skill's
@@ -49,8 +49,7 @@ pub fn gather(source: Practice, course: Curriculum, since: Moment) -> Survey {
   feed.read_while(source, past => not past.has_sittings_since(since))
 
   (recent, unmapped) = look_up(course, feed.past.recent(since))
-  mistakes = recent.filter(work => work.is_mistake())
-  var suspects = course.skills_behind(mistakes.flat_map(work => work.exercise.skills))
+  var suspects = skills_behind_mistakes(course, recent)
   add_unlisted_exercises(edit suspects, recent)
   drop_unmapped_exercises(edit suspects, Set.of(unmapped))
 
@@ -66,6 +65,13 @@ pub fn gather(source: Practice, course: Curriculum, since: Moment) -> Survey {
     unmapped,
     skills: suspects,
   }
+}
+
+fn skills_behind_mistakes(course: Curriculum, recent: [Work]) -> Map<SkillId, Skill> {
+  claim if succeeds { covers_mistakes(result, recent) }
+
+  mistakes = recent.filter(work => work.is_mistake())
+  course.skills_behind(mistakes.flat_map(work => work.exercise.skills))
 }
 
 fn page_back(

@@ -22,13 +22,15 @@ pub data Survey {
 }
 
 // No skill behind a recent mistake is missing.
-pub spec fn Survey.is_complete(self) -> Bool {
-  has_all_prerequisites(@skills) and every work in @recent {
+pub spec fn covers_mistakes(found: Map<SkillId, Skill>, recent: [Work]) -> Bool {
+  has_all_prerequisites(found) and every work in recent {
     if work.is_mistake() {
-      every id in work.exercise.skills { @skills.has(id) }
+      every id in work.exercise.skills { found.has(id) }
     }
   }
 }
+
+pub spec fn Survey.is_complete(self) -> Bool { covers_mistakes(@skills, @recent) }
 
 pub fn Survey.mistakes(self) -> List<Work> {
   claim result == @recent.filter(work => work.evidence.outcome == :missed)

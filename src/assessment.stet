@@ -149,6 +149,7 @@ pub fn needs_older_attempts(
   (so_far.standing == :untested and has_unread) or has_cut_sitting
 }
 
+// The skill has enough evidence or all that there is, and none of its sittings is cut short.
 pub spec fn is_settled(
   skill: Skill,
   past: History,

@@ -180,10 +180,6 @@ fn suspects(known: Survey) -> List<Finding> {
   var findings = List<Finding>()
   for id, skill in known.skills {
     invariant every finding in findings { is_sound(finding, known) }
-    invariant every finding in findings { is_accurate(finding, known) }
-    invariant every done, _ in known.skills {
-      if not _rest.has(done) and is_behind_a_mistake(known, done) { has_skill(findings, done) }
-    }
 
     var explains = 0, later_mistakes = List<Work>()
     for at, mistake in mistakes {

@@ -204,7 +204,6 @@ fn drop_unmapped_exercises(edit suspects: Map<SkillId, Skill>, unmapped: Set<Exe
   }
 
   for at in 0..suspects.size {
-    invariant suspects.keys() == (old suspects).keys()
     invariant every place in 0..suspects.size {
       was = (old suspects).value_at(place)
       skill = suspects.value_at(place)

@@ -14,11 +14,13 @@ pub fn Work.is_mistake(self) -> Bool { @evidence.outcome == :missed }
 pub data Survey {
   since: Moment,  // when the recent period began
   past: History,
-  attempted: Set<ExerciseId>,  // the full list, however far back `past` goes
-  recent: List<Work>,  // newest first
-  unmapped: List<ExerciseId>,  // recent exercises that the curriculum doesn't know
+  attempted: Set<ExerciseId>,   // the full list, however far back `past` goes
+  recent: List<Work>,           // newest first
+  unmapped: List<ExerciseId>,   // recent exercises that the curriculum doesn't know
   skills: Map<SkillId, Skill>,  // those of the recent mistakes, and all of their prerequisites
-  has_last_page: ProofOnly<Bool> = proof_only(false),  // whether `past` is the whole history
+
+  // Whether `past` is the whole history.
+  has_last_page: ProofOnly<Bool> = proof_only(false),
 }
 
 // No skill behind a recent mistake is missing.

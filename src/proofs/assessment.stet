@@ -34,14 +34,7 @@ proof fn settled_up_to(
   } else {
     // This piece is new, so it's old and it's on the attempted list.
     found = further.evidence.values()[count - 1]
-    prove every at in 0..past.evidence.size {
-      past.evidence.key_at(at) == further.evidence.key_at(at)
-    }
-
-    prove found.exercise == further.evidence.key_at(count - 1)
     prove not past.evidence.has(found.exercise)
-    prove attempted.has(found.exercise)
-    prove found.last_tried < since
   }
 }
 

@@ -96,6 +96,8 @@ proof fn nothing_is_earlier(known: Survey, start: SkillId, ids: [SkillId]) {
     so_far = earliest_from(known, start, ids[..ids.size - 1])
     if is_before(known, last, so_far) {
       survey.needs_are_passed_on(known, [start], so_far, last)
+
+      // Being earlier is transitive, so the skills that were passed over needn't be tried again.
       prove every id in ids {
         if is_before(known, id, last) { is_before(known, id, so_far) }
       } by {

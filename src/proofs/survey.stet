@@ -25,7 +25,6 @@ proof fn search_is_exact(known: Survey, starts: [SkillId], found: [SkillId]) {
 
   prove every at in 0..found.size { known.needs(starts, found[at]) } by {
     found_is_needed(known, starts, found, at, at)
-    chain_shows_need(known, starts, found[at], Chain { links: at })
   }
 
   prove every id: SkillId {
@@ -115,8 +114,4 @@ proof fn chain_passes_need_on(
   }
 }
 
-pub proof fn skill_needs_itself(known: Survey, id: SkillId) {
-  claim known.needs([id], id)
-
-  chain_shows_need(known, [id], id, Chain { links: 0 })
-}
+pub proof fn skill_needs_itself(known: Survey, id: SkillId) { claim known.needs([id], id) }

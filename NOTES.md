@@ -7,6 +7,8 @@
 - **Which of several tries counts?** We take the worst try of the last sitting. Guessing until the
   answer is right earns nothing, but coming back another day and solving it does.
 - **Whose fault is a mistake on an exercise with several skills?** It counts against each of them.
+- **Does voiding one try void the whole exercise?** We say no, so an earlier graded try still counts.
+  Looking for one can mean reading the whole history, if the skill has too little other evidence.
 
 ## Rules that must always hold
 1. However often my student tries one exercise, it's one piece of evidence.
@@ -16,12 +18,14 @@
 5. A likely gap is a weak skill behind a recent mistake, with no weak skill before it.
 6. Old attempts are fetched and counted only for skills that have too little recent evidence.
 7. If a service fails, I'm told so. I never get a brief that's built on half of the data.
+8. The brief is the same whatever size the practice service's pages are.
+9. An exercise that the brief says is left out counts toward no skill.
 
 ## Other rules
 - Only the skills behind a recent mistake are judged, so a student with none gets just the summary.
 - Attempts are read up to 12 hours past the oldest one that's needed, so that no sitting is cut short.
 - Paging back for a skill stops once the attempted list shows that there's nothing more to find.
-  A voided try may hide an older graded one, so a thin skill is paged back until that's found, or to the end.
+  An exercise with only voided tries so far is still to be found.
 - A weak skill is still the gap if a solid or untested one lies between it and the mistake.
 - Skills in a cycle of prerequisites are equally early.
 - Gaps are ranked by how many recent mistakes they could explain, and then by id.

@@ -35,9 +35,9 @@ brief, 1 if a service failed, 2 for a wrong option or setting, and 3 if the brie
 
 ## How it judges
 - **Each exercise is one piece of evidence:** the worst try in its last sitting, which is the 12 hours
-  up to its latest try. It's recent if that latest try was in the last 14 days, or `--days`.
+  up to its latest graded try. It's recent if that try was in the last 14 days, or `--days`.
 - **A right answer earns** 100%, or 50% after a hint. The latest regrade replaces the first grade. A
-  voided question isn't evidence, but it still counts as attempted.
+  voided try isn't evidence, but its exercise still counts as attempted.
 - **A skill is judged** on all of its recent exercises. If there are fewer than 3, the command pages
   back for older ones to make up the number. With fewer than 3 in all it's untested. Otherwise it's
   weak below 60%.
@@ -60,18 +60,48 @@ those shown before the answer, and `regrades` may be left out:
      "regrades": [{"at": "2027-01-06T08:00:00Z", "grade": "correct"}]}
 
 ## What's proved, and what's only tested
-These are proved, for whatever has been read from the services:
-- Trying an exercise again never adds a piece of evidence, and no skill counts an exercise twice.
-- A skill is untested exactly when it has fewer than 3 graded exercises. One that's found to be weak
-  rests on at least 3 different exercises of that skill, from the student's own history.
-- No recent exercise that a skill lists is left out of its judgment.
-- No exercise that's chosen to check a skill is in the student's list of attempted exercises.
+The proofs cover whatever has been read from the services, and end at the diagnosis. Reading the
+services' JSON and writing the brief's text are only tested.
+
+**Evidence.** These are proved:
+- Trying an exercise again never adds a second piece of evidence, and no skill counts one twice.
 - An attempt counts by its latest regrade, and hints never make it worth more.
+- A skill is judged on all of the recent work on its exercises, and on its newest older work only to
+  make up 3. It's untested exactly when that's fewer than 3, and otherwise weak exactly below 60%.
+- A recent exercise that's named as left out counts for no skill. Any other counts for each judged
+  skill that it names.
 
-These are only tested: reading the attempted list to its end, how far it pages back, which try
-stands for a sitting, finding and ranking the earliest weak skills, that an unseen exercise is
-suggested if there is one, the brief's text, and that a failing service leads to an error and no
-brief. The tests compare the whole command with a plain model on generated histories, simulate
-network faults, and run the built program on 100,000 attempts.
+Only tested: which try stands for a sitting, where the recent period begins, and that a skill's list
+of exercises is otherwise just as the curriculum sent it.
 
-That attempts come newest first, and that pages don't go round in a circle, is checked on every run.
+**Paging.** These are proved:
+- Paging stops before the last page only when no older attempts could change the recent work, or the
+  evidence that any skill is judged on. For the skills, this assumes that the service's attempted
+  list has every exercise with a graded attempt. Nothing checks that.
+- A skill with 3 recent exercises never asks for older attempts.
+
+Only tested: telling which page is the last, that no other page is fetched needlessly, and that the
+brief's text is the same at any page size.
+
+**Gaps.** These are proved:
+- The gaps are exactly the weak skills that lie behind a recent mistake and have no weak skill before
+  them. Each other skill behind a mistake is found to be weak, untested or solid, by its evidence.
+- Every skill behind a recent mistake is fetched, however long the chain of prerequisites.
+- A recent mistake is unexplained exactly when no weak skill lies behind it, and there's no gap only
+  if that's so of every one. That holds even if prerequisites form a cycle.
+- No exercise that's chosen to check a skill is in the student's list of attempted exercises.
+
+Only tested: how many mistakes a skill could explain, the ranking, the example mistakes, which gap a
+later weak skill is shown under, reading the attempted list to its end, and that an unseen exercise
+is suggested if there is one.
+
+**Failures.** It's proved that no brief is written after a failure to get a page, an exercise or a
+skill. Which answers count as failures, the retries, the time limit and the error messages are only
+tested. That attempts come newest first, that pages don't go round in a circle, and that the
+curriculum answers about the id that it was asked for, is checked on every run.
+
+**The tests** compare the whole brief with that of a plain model, which sees the full history at
+once. Their generated worlds have up to 16 skills, page sizes from 1 to 1,000, voided and regraded
+tries, cycles, and exercises that are unlisted or unknown. A test checks that they reach each part of
+the brief, and overflow each list. Other tests simulate network faults, and run the built program on
+100,000 attempts.

@@ -79,6 +79,13 @@ pub fn Survey.unseen_exercises(self, skill: Skill, count: Size) -> List<Exercise
       and not @past.seen.has(exercise.id)
   }
 
+  // It falls short only if there's no other unseen exercise.
+  claim result.size == count or every exercise in skill.exercises {
+    @attempted.has(exercise.id)
+      or @past.seen.has(exercise.id)
+      or result.any(other => other.id == exercise.id)
+  }
+
   var picked = List<Exercise>()
   for exercise in skill.exercises.sorted_by(each => each.skills.size) {
     if picked.size == count { break }

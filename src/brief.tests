@@ -56,3 +56,8 @@ test "a mistake that no gap explains is still shown" {
   expect brief_of(marked("a", each("x", "x++")))
     .contains("Not explained by a gap: 1 recent mistake\n  Example mistakes:\n    [a1] Solve a1\n")
 }
+
+test "a mistake is dated by when it was made, though its sitting ended the next day" {
+  expect brief_of([tried("a1", 1h, :correct), tried("a1", 10h, :wrong)])
+    .contains("answered \"wrong answer\" on 2027-02-28 (2 tries in that sitting)")
+}

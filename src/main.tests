@@ -3,6 +3,7 @@ import server/scenarios {
   Behavior, CommandResult, Peers, checkpoint, peer_address, run_command, set_peer,
   set_peer_behavior,
 }
+import time
 import ./attempts { Attempt, Regrade }
 import ./fake_services { Services, World }
 import ./model
@@ -184,6 +185,21 @@ test "those worlds reach each part of the brief, and overflow each list" {
 test "in a wide world from any seed, the brief is the model's" (seed: u32) {
   set_time_limit(120s)
   expect_models_brief(worlds.wide_world(seed))
+}
+
+// This asks the service's own records, and not the model, which could share a mistake.
+test "each example is an answer that the student gave to that exercise, on that day" {
+  set_time_limit(120s)
+  world = worlds.wide_world(u32(each(0..seed_count)))
+  records = world.attempts.map(attempt => {
+    "[{attempt.exercise}] Solve {attempt.exercise}\n"
+      + "      answered \"{attempt.answer}\" on {time.date(attempt.at)}"
+  })
+
+  with_world(world, () => {
+    printed = run_command("ann").stdout
+    expect records.sum(record => printed.count(record)) == printed.count("answered")
+  })
 }
 
 // ## Failures

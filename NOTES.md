@@ -36,6 +36,8 @@
   An unknown skill is an error.
 - Other recent work counts for each skill that its exercise names, or that lists it. Older exercises
   aren't looked up, so they count just for the skills that list them.
+- An example shows the day of its answer. A "since" date goes by each exercise's latest graded try, so
+  an example can be from the day before.
 - An attempt that's dated in the future is recent. Dates are printed in UTC.
 - A call gets 3 tries of 10 seconds each, and the whole run gives up after the tutor's 5 minutes.
 - `--days` is at most 36,500.

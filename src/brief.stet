@@ -95,7 +95,7 @@ fn examples(title: Str, mistakes: [Work]) -> List<Text> {
     tries = if piece.tries > 1 { " ({piece.tries} tries in that sitting)" } else { "" }
     lines.push("    {describe(mistake.exercise)}")
     lines.push(
-      "      answered \"{one_line(piece.answer)}\" on {time.date(piece.last_tried)}{tries}"
+      "      answered \"{one_line(piece.answer)}\" on {time.date(piece.answered_at)}{tries}"
     )
   }
 

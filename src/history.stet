@@ -12,6 +12,7 @@ pub data Evidence {
   tries: Int,
   outcome: Outcome,
   answer: Text,  // the first answer with that outcome, since the later ones are often guesses
+  answered_at: Moment,
 }
 
 pub fn Evidence.is_recent(self, since: Moment) -> Bool { @last_tried >= since }
@@ -66,6 +67,7 @@ pub fn History.add(edit self, attempt: Attempt) {
     tries: 0,
     outcome,
     answer,
+    answered_at: at,
   })
 
   if at < piece.last_tried - sitting { return }
@@ -74,6 +76,7 @@ pub fn History.add(edit self, attempt: Attempt) {
   if outcome.credit <= piece.outcome.credit {
     piece.outcome = outcome
     piece.answer = answer
+    piece.answered_at = at
   }
 }
 

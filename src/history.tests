@@ -10,6 +10,7 @@ test "guessing until the answer is right is one mistake, shown by its first answ
         tries: 3,
         outcome: :missed,
         answer: "first",
+        answered_at: now() - 3m,
       },
     ]
 }

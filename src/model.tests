@@ -22,6 +22,7 @@ data Mark {
   at: Moment,
   credit: Int,
   answer: Text,
+  answered_at: Moment,
   tries: Int,
 }
 
@@ -43,6 +44,7 @@ fn marks_of(world: World) -> List<Mark> {
       at: tries[0].at,
       credit: credit_for(worst),
       answer: worst.answer,
+      answered_at: worst.at,
       tries: sitting.size,
     }
   })
@@ -174,7 +176,7 @@ fn examples(title: Str, mistakes: [Mark]) -> Text {
   var text = if mistakes.is_empty() { "" } else { "  {title}:\n" }
   for mark in mistakes.first_items(2) {
     text += "    [{mark.id}] Solve {mark.id}\n"
-    text += "      answered \"{mark.answer}\" on {time.date(mark.at)}"
+    text += "      answered \"{mark.answer}\" on {time.date(mark.answered_at)}"
     text += if mark.tries == 1 { "\n" } else { " ({mark.tries} tries in that sitting)\n" }
   }
 

@@ -20,6 +20,15 @@ test "answering again doesn't wash out a hint" {
   expect past.evidence["a"].outcome == :hinted
 }
 
+test "voiding a try doesn't wash out its hint, for the answers after it in that sitting" {
+  solved = tried("a", 1h, :correct)
+  expect history_of([solved, tried("a", each(61m, 13h), :void, hints: 3)]).evidence["a"].outcome
+    == :hinted
+  expect history_of([solved, tried("a", 13h + 1s, :void, hints: 3)]).evidence["a"].outcome
+    == :unaided
+  expect history_of([tried("a", 1m, :void, hints: 3), solved]).evidence["a"].outcome == :unaided
+}
+
 test "only the last sitting counts" {
   solved = tried("a", 1h, :correct)
   expect history_of([solved, tried("a", 13h, :wrong)]).evidence["a"].outcome == :missed

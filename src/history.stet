@@ -52,6 +52,11 @@ pub fn History.add(edit self, attempt: Attempt) {
     @evidence.get(id) is some(after) and after.outcome.credit <= before.outcome.credit
   }
 
+  // Whatever becomes of a try's grade, an answer that follows its hints in a sitting isn't unaided.
+  claim if succeeds and attempt.hints > 0 and @evidence.get(attempt.exercise) is some(piece) {
+    piece.outcome != :unaided or attempt.at < piece.last_tried - 12h
+  }
+
   // However many attempts are added, a sitting that was read whole stays as it was.
   claim @continues(old self)
 

@@ -14,7 +14,8 @@
 1. However often my student tries one exercise, it's one piece of evidence.
 2. A skill with too few exercises behind it is called untested, and never weak.
 3. I'm never told to set an exercise that my student has attempted, however long ago.
-4. A regraded answer counts by its latest grade, and a hint never makes an answer worth more.
+4. A regraded answer counts by its latest grade, and an answer that follows a hint in its sitting
+   never earns full credit.
 5. A likely gap is a weak skill behind a recent mistake, with no weak skill before it.
 6. Old attempts are fetched and counted only for skills that have too little recent evidence.
 7. If a service fails, I'm told so. I never get a brief that's built on half of the data.

@@ -36,8 +36,9 @@ brief, 1 if a service failed, 2 for a wrong option or setting, and 3 if the brie
 ## How it judges
 - **Each exercise is one piece of evidence:** the worst try in its last sitting, which is the 12 hours
   up to its latest graded try. It's recent if that try was in the last 14 days, or `--days`.
-- **A right answer earns** 100%, or 50% after a hint. The latest regrade replaces the first grade. A
-  voided try isn't evidence, but its exercise still counts as attempted.
+- **A right answer earns** 100%, or 50% after a hint in the same sitting. The latest regrade replaces
+  the first grade. A voided try isn't evidence, but its hints still count against later answers, and
+  its exercise still counts as attempted.
 - **A skill is judged** on all of its recent exercises. If there are fewer than 3, the command pages
   back for older ones to make up the number. With fewer than 3 in all it's untested. Otherwise it's
   weak below 60%.

@@ -17,6 +17,8 @@ pub data Evidence {
 
 pub fn Evidence.is_recent(self, since: Moment) -> Bool { @last_tried >= since }
 
+fn Evidence.reaches_back_to(self, time: Moment) -> Bool { time >= @last_tried - sitting }
+
 pub type History {
   pub readonly evidence: Map<ExerciseId, Evidence> = Map(),
   pub readonly seen: Set<ExerciseId> = Set(),  // includes voided exercises
@@ -64,8 +66,17 @@ pub fn History.add(edit self, attempt: Attempt) {
   @read_back_to = attempt.at
   @seen.add(attempt.exercise)
 
-  outcome = attempt.outcome() else return
-  Attempt { exercise, at, answer, .. } = attempt
+  Attempt { exercise, at, answer, hints, .. } = attempt
+  outcome = attempt.outcome() else {
+    // A voided try isn't evidence, but its hints still helped with the answers that came after it.
+    edit later = @evidence.get(exercise) else return
+    if hints > 0 and later.reaches_back_to(at) and later.outcome == :unaided {
+      later.outcome = :hinted
+    }
+
+    return
+  }
+
   edit piece = @evidence.get_or_insert(exercise, Evidence {
     exercise,
     last_tried: at,
@@ -75,7 +86,7 @@ pub fn History.add(edit self, attempt: Attempt) {
     answered_at: at,
   })
 
-  if at < piece.last_tried - sitting { return }
+  if not piece.reaches_back_to(at) { return }
 
   piece.tries += 1
   if outcome.credit <= piece.outcome.credit {

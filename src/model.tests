@@ -12,10 +12,6 @@ fn last_grade(attempt: Attempt) -> Grade {
   attempt.regrades.sorted_by(regrade => regrade.at).last()?.grade else attempt.grade
 }
 
-fn credit_for(attempt: Attempt) -> Int {
-  if last_grade(attempt) == :wrong { 0 } else if attempt.hints > 0 { 50 } else { 100 }
-}
-
 data Mark {
   id: Text,
   exercise: Exercise?,  // none if the curriculum doesn't know it
@@ -37,14 +33,19 @@ fn marks_of(world: World) -> List<Mark> {
   Set.of(graded.map(attempt => attempt.exercise)).map(id => {
     tries = graded.filter(attempt => attempt.exercise == id)
     sitting = tries.filter(attempt => tries[0].at - attempt.at <= 12h)
-    worst = sitting.reversed().sorted_by(credit_for)[0]
+    miss = sitting.last_where(attempt => last_grade(attempt) == :wrong)
+
+    // These are the last graded try and all that came before it, even if they were voided.
+    all_tries = world.attempts.filter(attempt => attempt.exercise == id)
+    lead_up = all_tries[(all_tries.find(tries[0]) else panic("a graded try is a try"))..]
+    had_hint = lead_up.any(attempt => attempt.hints > 0 and tries[0].at - attempt.at <= 12h)
     Mark {
       id,
       exercise: world.exercise(id),
       at: tries[0].at,
-      credit: credit_for(worst),
-      answer: worst.answer,
-      answered_at: worst.at,
+      credit: if miss is not none { 0 } else if had_hint { 50 } else { 100 },
+      answer: miss?.answer else "",
+      answered_at: miss?.at else tries[0].at,
       tries: sitting.size,
     }
   })

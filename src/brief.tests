@@ -61,3 +61,9 @@ test "a mistake is dated by when it was made, though its sitting ended the next 
   expect brief_of([tried("a1", 1h, :correct), tried("a1", 10h, :wrong)])
     .contains("answered \"wrong answer\" on 2027-02-28 (2 tries in that sitting)")
 }
+
+test "a student who leans on a key doesn't flood the brief" {
+  flood = Attempt { ..tried("a1", 1h, :wrong), answer: "9".repeat(100_000) }
+  expect brief_of([flood]).size < 1000
+  expect brief_of([flood]).contains("999…\" on 2027-03-01\n")
+}

@@ -1,5 +1,6 @@
 import ./attempts { Attempt }
 import ./samples { marked, skill_of, survey_of, tried }
+import ./skills { Skill }
 
 test "a whole brief" {
   map = [skill_of("c", ["b", "d"]), skill_of("b", ["a"]), skill_of("a"), skill_of("d")]
@@ -66,4 +67,39 @@ test "a student who leans on a key doesn't flood the brief" {
   flood = Attempt { ..tried("a1", 1h, :wrong), answer: "9".repeat(100_000) }
   expect brief_of([flood]).size < 1000
   expect brief_of([flood]).contains("999…\" on 2027-03-01\n")
+}
+
+// Every text that a service can send ends with the padding. There are four gaps, and each other
+// part of the brief has something in it too.
+fn padded_brief(padding: Str) -> Text {
+  ids = "a b c d e f g".words().list()
+  map = ids.map(id => Skill {
+    id,
+    name: "{id}{padding}",
+    prerequisites: if id == "e" { ["a"] } else { [] },
+    exercises: List.filled_by(6, at => Exercise {
+      id: "{id}{at + 1}{padding}",
+      prompt: "Solve{padding}",
+      skills: [id],
+    }),
+  })
+
+  tries = ids[..5].flat_map(id => marked(id, "xxx")) + marked("f", "x") + marked("g", "x++")
+  padded = tries.map(made => Attempt {
+    ..made,
+    exercise: "{made.exercise}{padding}",
+    answer: "1{padding}",
+  })
+
+  write("ann", Survey { ..survey_of(map, padded), unmapped: ["gone{padding}"] })
+}
+
+test "however long the services' texts get, the brief stops growing and loses no line" (
+  chars: [Char; 3],
+) {
+  var piece = "x"
+  for char in chars { piece.push_char(char) }
+  long = padded_brief(piece.repeat(600))
+  expect padded_brief(piece.repeat(1200)).size == long.size
+  expect long.lines().size == padded_brief("").lines().size
 }

@@ -31,6 +31,7 @@
 - Skills in a cycle of prerequisites are equally early.
 - Gaps are ranked by how many recent mistakes they could explain, and then by id.
 - The brief details 3 gaps and 3 untested skills. Any other list shows 6 names, and counts the rest.
+- An answer, prompt, name or id is shown on one line, and is cut off with "…" after 500 bytes.
 - A gap gets up to 3 exercises and an untested skill gets 1, beginning with those of fewest skills.
 - Of two regrades at the same time, the one that's listed last stands.
 - A recent exercise that the curriculum doesn't know is named and left out, even if a skill lists it.

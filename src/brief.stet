@@ -9,6 +9,7 @@ import ./survey { Survey, Work }
 
 const max_detailed = 3
 const max_named = 6
+const max_quoted_bytes = 500  // That's room for a word problem.
 
 pub fn write(student: Str, known: Survey) -> Text {
   proved require known.is_complete()
@@ -48,7 +49,7 @@ fn findings(found: Diagnosis) -> List<Text> {
   }
 
   for at, gap in found.gaps.first_items(max_detailed) {
-    lines += ["", "Likely gap {at + 1}: {gap.name}"]
+    lines += ["", "Likely gap {at + 1}: {excerpt(gap.name)}"]
     lines += gap_details(gap, found.also_weak)
   }
 
@@ -95,7 +96,7 @@ fn examples(title: Str, mistakes: [Work]) -> List<Text> {
     tries = if piece.tries > 1 { " ({piece.tries} tries in that sitting)" } else { "" }
     lines.push("    {describe(mistake.exercise)}")
     lines.push(
-      "      answered \"{one_line(piece.answer)}\" on {time.date(piece.answered_at)}{tries}"
+      "      answered \"{excerpt(piece.answer)}\" on {time.date(piece.answered_at)}{tries}"
     )
   }
 
@@ -106,7 +107,8 @@ fn untested_section(untested: [Finding]) -> List<Text> {
   var lines: List<Text> = ["", "Untested (fewer than {min_exercises} graded exercises):"]
   for skill in untested.first_items(max_detailed) {
     count = skill.assessment.evidence.size.with_noun("exercise")
-    lines.push("  {skill.name}: {count}, needed in {skill.explains.with_noun("recent mistake")}")
+    mistakes = skill.explains.with_noun("recent mistake")
+    lines.push("  {excerpt(skill.name)}: {count}, needed in {mistakes}")
     lines += checks(skill.checks.first_items(1), indent: "    ")
   }
 
@@ -123,9 +125,13 @@ fn checks(exercises: [Exercise], indent: Str) -> List<Text> {
   exercises.map(exercise => "{indent}Check with {describe(exercise)}")
 }
 
-fn describe(exercise: Exercise) -> Text { "[{exercise.id}] {one_line(exercise.prompt)}" }
+fn describe(exercise: Exercise) -> Text { "[{excerpt(exercise.id)}] {excerpt(exercise.prompt)}" }
 
-fn one_line(text: Str) -> Text { text.words().list().join(" ") }
+// Text from a service is shown on one line, and cut short if it's long.
+fn excerpt(text: Str) -> Text {
+  line = text.words().list().join(" ")
+  if line.size <= max_quoted_bytes { line } else { "{line.first_bytes(max_quoted_bytes)}…" }
+}
 
 fn tally(outcomes: [Outcome]) -> Text {
   Outcome.all
@@ -136,6 +142,6 @@ fn tally(outcomes: [Outcome]) -> Text {
 fn names(skills: [Finding]) -> Text { short_list(skills.map(skill => skill.name[..])) }
 
 fn short_list(items: [Str]) -> Text {
-  shown = items.first_items(max_named).join(", ")
+  shown = items.first_items(max_named).map(excerpt).join(", ")
   if items.size > max_named { "{shown} and {items.size - max_named} more" } else { shown }
 }

@@ -103,3 +103,9 @@ test "however long the services' texts get, the brief stops growing and loses no
   expect padded_brief(piece.repeat(1200)).size == long.size
   expect long.lines().size == padded_brief("").lines().size
 }
+
+test "a text is cut only past 500 bytes, and never inside a character" {
+  fits = "x".repeat(497) + "√"
+  expect excerpt(fits) == fits
+  expect excerpt("x{fits}") == "x".repeat(498) + "…"
+}

@@ -66,14 +66,16 @@ services' JSON and writing the brief's text are only tested.
 
 **Evidence.** These are proved:
 - Trying an exercise again never adds a second piece of evidence, and no skill counts one twice.
-- An attempt counts by its latest regrade, and hints never make it worth more.
+- An attempt counts by its latest regrade. As each one is read, it stands for its exercise exactly if
+  it's the latest graded try, or the worst so far in that sitting, with its own answer and date.
+- A right answer earns less after a hint in its sitting, even one on a voided try.
 - A skill is judged on all of the recent work on its exercises, and on its newest older work only to
   make up 3. It's untested exactly when that's fewer than 3, and otherwise weak exactly below 60%.
 - A recent exercise that's named as left out counts for no skill. Any other counts for each judged
   skill that it names.
 
-Only tested: which try stands for a sitting, where the recent period begins, and that a skill's list
-of exercises is otherwise just as the curriculum sent it.
+Only tested: that each attempt on a page is read, the count of tries, where the recent period begins,
+and that a skill's list of exercises is otherwise just as the curriculum sent it.
 
 **Paging.** These are proved:
 - Paging stops before the last page only when no older attempts could change the recent work, or the

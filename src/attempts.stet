@@ -51,6 +51,9 @@ pub fn Attempt.outcome(self) -> Outcome? {
   }
 }
 
+// A right answer is worth less after a hint, but still more than a wrong one.
+claim Outcome.missed.credit < Outcome.hinted.credit < Outcome.unaided.credit
+
 pub proof fn hints_never_add_credit(attempt: Attempt, more_hints: Size) {
   require more_hints >= attempt.hints
 

@@ -19,6 +19,10 @@ pub fn Evidence.is_recent(self, since: Moment) -> Bool { @last_tried >= since }
 
 fn Evidence.reaches_back_to(self, time: Moment) -> Bool { time >= @last_tried - sitting }
 
+spec fn Evidence.is_from(self, attempt: Attempt) -> Bool {
+  attempt.outcome() == @outcome and attempt.answer == @answer and attempt.at == @answered_at
+}
+
 pub type History {
   pub readonly evidence: Map<ExerciseId, Evidence> = Map(),
   pub readonly seen: Set<ExerciseId> = Set(),  // includes voided exercises
@@ -47,6 +51,31 @@ pub fn History.add(edit self, attempt: Attempt) {
   claim if succeeds {
     is_new = attempt.outcome() is not none and not (old @evidence).has(attempt.exercise)
     @evidence.size == old @evidence.size + if is_new { 1 } else { 0 }
+  }
+
+  // A graded try stands for its exercise if it's the latest, or the worst so far of the last
+  // sitting.
+  claim if succeeds and attempt.outcome() is some(outcome) {
+    @evidence.get(attempt.exercise) is some(piece) and match (old @evidence).get(attempt.exercise) {
+      none => piece.is_from(attempt) and piece.last_tried == attempt.at
+      some(was) => if attempt.at >= was.last_tried - 12h and outcome.credit <= was.outcome.credit {
+        piece.is_from(attempt)
+      } else {
+        piece == Evidence { ..was, tries: piece.tries }
+      }
+    }
+  }
+
+  // A voided try does no more than add its hints, and no try affects another exercise.
+  claim every id, was in old @evidence {
+    if id != attempt.exercise or attempt.outcome() is none {
+      is_helped = id == attempt.exercise
+        and attempt.hints > 0
+        and attempt.at >= was.last_tried - 12h
+        and was.outcome == :unaided
+      @evidence.get(id) == was
+        or (is_helped and @evidence.get(id) == Evidence { ..was, outcome: :hinted })
+    }
   }
 
   // Reading another try never makes an exercise look better.

@@ -92,12 +92,11 @@ brief's text is the same at any page size.
 - Every skill behind a recent mistake is fetched, however long the chain of prerequisites.
 - A recent mistake is unexplained exactly when no weak skill lies behind it, and there's no gap only
   if that's so of every one. That holds even if prerequisites form a cycle.
-- No exercise that's chosen to check a skill is in the student's list of attempted exercises.
-  The search for them falls short only if the skill has no more unseen ones.
+- The student's list of attempted exercises is read to its last page, and no exercise that's chosen
+  to check a skill is on it. The search for them falls short only if the skill has no more unseen ones.
 
 Only tested: how many mistakes a skill could explain, the ranking, the example mistakes, which gap a
-later weak skill is shown under, reading the attempted list to its end, and that the unseen exercises
-which were found reach the brief.
+later weak skill is shown under, and that the unseen exercises which were found reach the brief.
 
 **Failures.** It's proved that no brief is written after a failure to get a page, an exercise or a
 skill. Which answers count as failures, the retries, the time limit and the error messages are only

@@ -38,6 +38,11 @@ pub fn gather(source: Practice, course: Curriculum, since: Moment) -> Survey {
 
   claim if succeeds { result.since == since and result.is_complete() }
 
+  // The list of attempted exercises is just as the practice service gave it.
+  claim if succeeds {
+    any Practice.attempted(_) returned listed { listed == result.attempted }
+  }
+
   // No failure to get a page, an exercise or a skill is swallowed.
   claim if succeeds {
     practice.Pager.read never failed
@@ -84,6 +89,7 @@ fn page_back(
   proved require feed.is_finished() or feed.past.has_sittings_since(since)
   claim if succeeds { has_enough(feed, suspects.values(), since, attempted) }
   claim if succeeds { feed.past.recent(since) == (old feed.past).recent(since) }
+  claim if succeeds { practice.Pager.read never failed }
 
   for at in 0..suspects.size {
     invariant has_enough(feed, suspects.values()[..at], since, attempted)

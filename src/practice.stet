@@ -42,6 +42,14 @@ fn Pager.read<T: Json + Owned>(edit self, source: Practice) -> List<T> {
 
 // Returns every exercise that the student has ever attempted.
 pub fn Practice.attempted(self) -> Set<ExerciseId> {
+  // The last page is reached, and nothing on any page is lost.
+  claim if succeeds {
+    (any Pager.read<ExerciseId>(pager, _) returned _ { not pager.has_more })
+      and every Pager.read<ExerciseId>(_, _) returned ids {
+        every id in ids { result.has(id) }
+      }
+  }
+
   var pager = Pager { list: "exercises" }, ids = Set<ExerciseId>()
   while pager.has_more { ids.extend(pager.read<ExerciseId>(self)) }
   ids

@@ -81,10 +81,11 @@ and that a skill's list of exercises is otherwise just as the curriculum sent it
 - Paging stops before the last page only when no older attempts could change the recent work, or the
   evidence that any skill is judged on. For the skills, this assumes that the service's attempted
   list has every exercise with a graded attempt. Nothing checks that.
-- A skill with 3 recent exercises never asks for older attempts.
+- Once the recent period has been read, a page of attempts is fetched only when a skill asks for it.
+  A skill with 3 recent exercises never does.
 
-Only tested: telling which page is the last, that no other page is fetched needlessly, and that the
-brief's text is the same at any page size.
+Only tested: telling which page is the last, that reading the recent period takes no page too many,
+and that the brief's text is the same at any page size.
 
 **Gaps.** These are proved:
 - The gaps are exactly the weak skills that lie behind a recent mistake and have no weak skill before
@@ -103,8 +104,9 @@ skill. Which answers count as failures, the retries, the time limit and the erro
 tested. That attempts come newest first, that pages don't go round in a circle, and that the
 curriculum answers about the id that it was asked for, is checked on every run.
 
-**The tests** compare the whole brief with that of a plain model, which sees the full history at
-once. Their generated worlds have up to 16 skills, page sizes from 1 to 1,000, voided and regraded
-tries, cycles, and exercises that are unlisted or unknown. A test checks that they reach each part of
-the brief, and overflow each list. Other tests simulate network faults, and run the built program on
-100,000 attempts.
+**The tests** compare the whole brief, and the number of pages of attempts that were fetched, with
+those of a plain model, which sees the full history at once. Their generated worlds have up to 16
+skills, page sizes from 1 to 1,000, voided and regraded tries, cycles, and exercises that are unlisted
+or unknown. A test checks that they reach each part of the brief, and overflow each list. Other tests
+check each example against the service's records, send very long texts, simulate network faults, and
+run the built program on 100,000 attempts.

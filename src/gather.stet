@@ -91,6 +91,9 @@ fn page_back(
   claim if succeeds { feed.past.recent(since) == (old feed.past).recent(since) }
   claim if succeeds { practice.Pager.read never failed }
 
+  // An older page is fetched only when a skill has just asked for it.
+  claim before practice.Pager.read(_, _) { last needs_older_attempts returned true }
+
   for at in 0..suspects.size {
     invariant has_enough(feed, suspects.values()[..at], since, attempted)
     invariant feed.past.recent(since) == (old feed.past).recent(since)

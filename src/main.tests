@@ -144,7 +144,9 @@ test "a token goes to its own service and nowhere else" {
 
 fn expect_models_brief(world: World) {
   with_world(world, () => {
+    calls = checkpoint()
     expect run_command("ann") == CommandResult { stdout: model.expected_brief(world) }
+    expect calls.outgoing_calls("GET /students/ann/attempts").size == model.expected_pages(world)
   })
 }
 

@@ -1,5 +1,5 @@
 // A slow and plain reading of the rules in README.md and NOTES.md. It sees the whole history at
-// once, so it knows nothing of pages, and it calls none of the program's logic.
+// once, so its brief owes nothing to pages, and it calls none of the program's logic.
 import time
 import ./attempts { Attempt, Grade }
 import ./fake_services { World }
@@ -24,6 +24,8 @@ data Mark {
 
 // The command starts a moment after now(), by when a try from just 14 days ago is old.
 fn Mark.is_recent(self) -> Bool { now() - @at < 336h }
+
+fn Mark.is_recent_mistake(self) -> Bool { @is_recent() and @exercise is not none and @credit == 0 }
 
 fn Mark.skills(self) -> List<SkillId> { @exercise?.skills else [] }
 
@@ -99,6 +101,41 @@ fn Verdict.is_built_on(self, other: Verdict) -> Bool {
   @rests_on.has(other.skill.id) and not other.rests_on.has(@skill.id)
 }
 
+// These are the skills behind a recent mistake, in the order of the brief's lists.
+fn suspects_of(world: World, marks: [Mark]) -> List<Verdict> {
+  mistakes = marks.filter(mark => mark.is_recent_mistake())
+  world.skills
+    .map(skill => verdict_on(world, skill, marks, mistakes))
+    .filter(verdict => not verdict.explained.is_empty())
+    .sorted_by(verdict => verdict.skill.id[..])
+    .sorted_by(verdict => -verdict.explained.size)
+}
+
+// ## The pages
+
+// How many pages of attempts have to be fetched.
+pub fn expected_pages(world: World) -> Int {
+  marks = marks_of(world)
+
+  // It takes one attempt from before a sitting to show that the sitting is whole.
+  var needed = world.attempts.count(attempt => now() - attempt.at < 336h + 12h) + 1
+  for verdict in suspects_of(world, marks) {
+    for mark in verdict.counted {
+      needed = max(needed, world.attempts.count(attempt => mark.at - attempt.at <= 12h) + 1)
+    }
+
+    // Only the end of the history shows that all of an exercise's tries were voided.
+    has_voided = verdict.skill.exercises.any(exercise => {
+      world.attempts.any(attempt => attempt.exercise == exercise.id)
+        and marks.all(mark => mark.id != exercise.id)
+    })
+
+    if verdict.counted.size < 3 and has_voided { needed = world.attempts.size }
+  }
+
+  max(1, min(needed, world.attempts.size).ceil_div(world.page_size))
+}
+
 // ## The brief
 
 pub fn expected_brief(world: World) -> Text {
@@ -106,7 +143,7 @@ pub fn expected_brief(world: World) -> Text {
   recent = marks.filter(mark => mark.is_recent())
   known = recent.filter(mark => mark.exercise is not none)
   unknown = recent.filter(mark => mark.exercise is none).map(mark => mark.id)
-  mistakes = known.filter(mark => mark.credit == 0)
+  mistakes = marks.filter(mark => mark.is_recent_mistake())
 
   var text = "Lesson brief for ann\n"
   text += if recent.is_empty() {
@@ -118,12 +155,7 @@ pub fn expected_brief(world: World) -> Text {
   text += list_line("Left out, because they aren't in the curriculum", unknown)
   if mistakes.is_empty() { return text }
 
-  suspects = world.skills
-    .map(skill => verdict_on(world, skill, marks, mistakes))
-    .filter(verdict => not verdict.explained.is_empty())
-    .sorted_by(verdict => verdict.skill.id[..])
-    .sorted_by(verdict => -verdict.explained.size)
-  text + findings(suspects, mistakes)
+  text + findings(suspects_of(world, marks), mistakes)
 }
 
 fn findings(suspects: [Verdict], mistakes: [Mark]) -> Text {

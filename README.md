@@ -80,7 +80,8 @@ and that a skill's list of exercises is otherwise just as the curriculum sent it
 **Paging.** These are proved:
 - Paging stops before the last page only when no older attempts could change the recent work, or the
   evidence that any skill is judged on. For the skills, this assumes that the service's attempted
-  list has every exercise with a graded attempt. Nothing checks that.
+  list has every exercise whose graded attempts are all older than the recent period. Nothing checks
+  that. The list may lag behind the recent work.
 - Once the recent period has been read, a page of attempts is fetched only when a skill asks for it.
   A skill with 3 recent exercises never does.
 

@@ -175,7 +175,7 @@ pub proof fn settled_is_final(
   attempted: Set<ExerciseId>,
 ) {
   require past.has_sittings_since(since), is_settled(skill, past, since, attempted)
-  require further.continues(past), further.is_within(attempted)
+  require further.continues(past), further.is_old_work_in(attempted, since)
 
   claim counted(skill, further.evidence.values(), since)
     == counted(skill, past.evidence.values(), since)

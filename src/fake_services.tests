@@ -2,6 +2,7 @@
 import json { Json }
 import server/scenarios { FakeResponse, PeerRequest, Peers }
 import ./attempts { Attempt, ExerciseId }
+import ./samples { now }
 import ./skills { Exercise, Skill }
 
 pub data World {
@@ -10,6 +11,7 @@ pub data World {
   unknown: List<ExerciseId> = [],  // exercises that can't be looked up, even if a skill lists them
   attempts: List<Attempt> = [],    // newest first
   page_size: Size = 2,
+  list_lag: Duration = 0s,  // how long an attempt takes to reach the list of attempted exercises
 }
 
 pub shared type Services { pub world: World = World {} }
@@ -32,7 +34,8 @@ fn World.practice(self, request: PeerRequest) -> Text? {
   match request.route {
     ["GET", "students", "ann", "attempts"] => page(@attempts, @page_size, request)
     ["GET", "students", "ann", "exercises"] => {
-      page(Set.of(@attempts.map(attempt => attempt.exercise)).keys(), @page_size, request)
+      listed = @attempts.filter(attempt => @list_lag == 0s or now() - attempt.at > @list_lag)
+      page(Set.of(listed.map(attempt => attempt.exercise)).keys(), @page_size, request)
     }
     else => none
   }

@@ -12,7 +12,7 @@ pub fn gather(source: Practice, course: Curriculum, since: Moment) -> Survey {
   // evidence (see history.recent_work_is_final and assessment.settled_is_final).
   claim if succeeds and not result.has_last_page {
     result.past.has_sittings_since(since)
-      and if result.past.is_within(result.attempted) {
+      and if result.past.is_old_work_in(result.attempted, since) {
         every _, skill in result.skills { is_settled(skill, result.past, since, result.attempted) }
       }
   }
@@ -108,7 +108,7 @@ fn page_back(
 
     // Reading on for this skill doesn't unsettle the earlier ones.
     prove every earlier in suspects.values()[..at] {
-      if not feed.is_finished() and feed.past.is_within(attempted) {
+      if not feed.is_finished() and feed.past.is_old_work_in(attempted, since) {
         is_settled(earlier, feed.past, since, attempted)
       }
     } by {
@@ -120,7 +120,7 @@ fn page_back(
 spec fn has_enough(feed: Feed, skills: [Skill], since: Moment, attempted: Set<ExerciseId>) -> Bool {
   feed.is_finished()
     or (feed.past.has_sittings_since(since)
-      and if feed.past.is_within(attempted) {
+      and if feed.past.is_old_work_in(attempted, since) {
         every skill in skills { is_settled(skill, feed.past, since, attempted) }
       })
 }

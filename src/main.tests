@@ -189,6 +189,14 @@ test "in a wide world from any seed, the brief is the model's" (seed: u32) {
   expect_models_brief(worlds.wide_world(seed))
 }
 
+test "the brief is the same if the attempted list lags behind all of the recent work" {
+  set_time_limit(120s)
+  world = World { ..worlds.wide_world(u32(each(0..seed_count))), list_lag: days(14) - 1s }
+  with_world(world, () => {
+    expect run_command("ann") == CommandResult { stdout: model.expected_brief(world) }
+  })
+}
+
 // This asks the service's own records, and not the model, which could share a mistake.
 test "each example is an answer that the student gave to that exercise, on that day" {
   set_time_limit(120s)

@@ -19,7 +19,7 @@ proof fn settled_up_to(
   count: Int,
 ) {
   require past.has_sittings_since(since), is_settled(skill, past, since, attempted)
-  require further.continues(past), further.is_within(attempted)
+  require further.continues(past), further.is_old_work_in(attempted, since)
   require 0 <= count <= further.evidence.size
 
   claim counted(skill, further.evidence.values()[..count], since)

@@ -82,10 +82,10 @@ and that a skill's list of exercises is otherwise just as the curriculum sent it
   evidence that any skill is judged on. For the skills, this assumes that the service's attempted
   list has every exercise whose graded attempts are all older than the recent period. Nothing checks
   that. The list may lag behind the recent work.
-- Once the recent period has been read, a page of attempts is fetched only when a skill asks for it.
-  A skill with 3 recent exercises never does.
+- Paging back for the skills fetches a page only when one of them asks for it. A skill with 3 recent
+  exercises never does.
 
-Only tested: telling which page is the last, that reading the recent period takes no page too many,
+Only tested: telling which page is the last, that no other page of attempts is fetched needlessly,
 and that the brief's text is the same at any page size.
 
 **Gaps.** These are proved:

@@ -1,25 +1,7 @@
 # Notes
 
 ## Open questions
-- **What do the real services look like?** SPEC.md gives no API, so README.md defines one.
-- **Are the numbers right?** SPEC.md gives none. Recent is 14 days, a skill needs 3 exercises, a
-  hinted answer earns half credit, and a skill is weak below 60%.
-- **Which of several tries counts?** We take the worst try of the last sitting. Guessing until the
-  answer is right earns nothing, but coming back another day and solving it does.
-- **Whose fault is a mistake on an exercise with several skills?** It counts against each of them.
-- **Does voiding one try void the whole exercise?** We say no, so an earlier graded try still counts.
-  Looking for one can mean reading the whole history, if the skill has too little other evidence.
-  The voided try's hints still discount a later answer in that sitting.
-- **Is the service's attempted list really full?** SPEC.md says so, and we trust it for old work. If
-  it omits an old exercise, rules 3 and 8 can fail: a weak skill may be called untested, and that
-  exercise suggested. The alternative is to read the whole history on nearly every run.
-- **Should it be an error if the curriculum knows none of the recent exercises?** We print a brief of
-  "0 exercises" that names them as left out, and exit with 0. A wrong path in `CURRICULUM_URL` looks
-  just like that, but so does a student whose only recent exercise has been retired.
-- **If a skill's list and an exercise's own record disagree, which is right?** We use both for recent
-  work, and just the list for older work and suggestions. So an old mistake on an unlisted exercise
-  is missed, an exercise that can't be looked up may be suggested, and a mistake can count against a
-  gap that isn't said to explain it. Going by the records would take a call for each older exercise.
+None.
 
 ## Rules that must always hold
 1. However often my student tries one exercise, it's one piece of evidence.
@@ -32,8 +14,33 @@
 7. If a service fails, I'm told so. I never get a brief that's built on half of the data.
 8. The brief is the same whatever size the practice service's pages are.
 9. An exercise that the brief says is left out counts toward no skill.
+10. A second look can clear a skill, but never makes one weak or untested.
+11. Older work never clears a skill whose only two recent exercises were both missed.
+12. No page of attempts is fetched for a second look unless a skill gets one and still needs more
+    evidence.
 
 ## Other rules
+- The services' forms are those in README.md. So are the numbers: recent is 14 days, a skill needs 3
+  exercises, a hinted answer earns half credit, and a skill is weak below 60%.
+- Of several tries, the worst one of the last sitting counts. Guessing until the answer is right earns
+  nothing, but coming back another day and solving it does.
+- A mistake on an exercise with several skills counts against each of them.
+- A void touches just its own try, so an earlier graded try still counts. Looking for one can mean
+  reading the whole history, if the skill or its second look has too little other evidence. The voided
+  try's hints still discount a later answer in that sitting.
+- The service's attempted list is trusted for old work, and rules 3 and 8 rest on it.
+- A skill's list of exercises decides its older work and its suggestions.
+- If the curriculum knows none of the recent exercises, the brief has "0 exercises" and names them as
+  left out, and the exit code is 0.
+- A weak skill with fewer than 3 recent exercises gets a second look, unless it has two and both were
+  missed. That judges it on its recent exercises and its newest older ones, up to `--evidence` in all.
+  Below 60% it stays weak, and its score, tally, date and examples come from that evidence. Otherwise
+  it's cleared, and counts as solid.
+- `--evidence` is from 3 to 50, and 10 by default. Any other value exits with 2 and gives the range.
+- Cleared skills are listed with their scores just before "Looks solid", and not in it.
+- A detailed gap that's judged on no recent exercise says when its latest graded try was.
+- A detailed gap with weak skills built on it ends with one to try next, and an exercise for that. Of
+  those skills that have no other of them before them, it's the first as gaps are ranked.
 - Only the skills behind a recent mistake are judged, so a student with none gets just the summary.
   The attempted list is fetched even then.
 - Attempts are read up to 12 hours past the oldest one that's needed, so that no sitting is cut short.
@@ -44,7 +51,8 @@
 - Gaps are ranked by how many recent mistakes they could explain, and then by id.
 - The brief details 3 gaps and 3 untested skills. Any other list shows 6 names, and counts the rest.
 - An answer, prompt, name or id is shown on one line, and is cut off with "…" after 500 bytes.
-- A gap gets up to 3 exercises and an untested skill gets 1, beginning with those of fewest skills.
+- A gap gets up to 3 exercises and an untested skill or one to try next gets 1, beginning with those
+  of fewest skills.
 - Of two regrades at the same time, the one that's listed last stands.
 - A recent exercise that the curriculum doesn't know (a 404 or a 410) is named and left out, even if
   a skill lists it. An unknown skill is an error.
@@ -52,7 +60,7 @@
   aren't looked up, so they count just for the skills that list them.
 - An example shows the day of its answer. A "since" date goes by each exercise's latest graded try, so
   an example can be from the day before.
-- An attempt that's dated in the future is recent. Dates are printed in UTC.
+- An attempt that's dated in the future is recent. Dates are printed in UTC, and percentages round down.
 - A call gets up to 3 tries of 10 seconds each, and fetching gives up after the tutor's 5 minutes.
   A response of more than 16 MiB is a failure.
 - `--days` is at most 36,500.

@@ -16,7 +16,7 @@ pub fn write(student: Str, known: Survey) -> Text {
 
   var lines: List<Text> = ["Lesson brief for {student}"]
   lines += summary(known)
-  if known.recent.any(work => work.is_mistake()) { lines += findings(diagnose(known)) }
+  if known.recent.any(work => work.is_mistake()) { lines += findings(diagnose(known), known.since) }
 
   // A student's answer mustn't be able to forge a line, or control the tutor's terminal.
   lines.map(line => printf.replace_control_chars(line) + "\n").join("")
@@ -42,7 +42,7 @@ fn summary(known: Survey) -> List<Text> {
   lines
 }
 
-fn findings(found: Diagnosis) -> List<Text> {
+fn findings(found: Diagnosis, since: Moment) -> List<Text> {
   var lines = List<Text>()
   if found.gaps.is_empty() {
     lines += ["", "No likely gap: no skill behind the mistakes is known to be weak."]
@@ -50,7 +50,7 @@ fn findings(found: Diagnosis) -> List<Text> {
 
   for at, gap in found.gaps.first_items(max_detailed) {
     lines += ["", "Likely gap {at + 1}: {excerpt(gap.name)}"]
-    lines += gap_details(gap, found.also_weak)
+    lines += gap_details(gap, found.also_weak, since)
   }
 
   if found.gaps.size > max_detailed {
@@ -67,15 +67,21 @@ fn findings(found: Diagnosis) -> List<Text> {
   lines
 }
 
-fn gap_details(gap: Finding, also_weak: [Finding]) -> List<Text> {
+fn gap_details(gap: Finding, also_weak: [Finding], since: Moment) -> List<Text> {
   evidence = gap.assessment.evidence.values()
   oldest = evidence.map(piece => piece.last_tried).min() else panic("a weak skill has evidence")
   outcomes = evidence.map(piece => piece.outcome)
   score = "{gap.assessment.percent()}% on {evidence.size.with_noun("exercise")}"
-  var lines: List<Text> = [
-    "  Scored {score} since {time.date(oldest)} ({tally(outcomes)}).",
-    "  Could explain {gap.explains.with_noun("recent mistake")}.",
-  ]
+  var lines: List<Text> = ["  Scored {score} since {time.date(oldest)} ({tally(outcomes)})."]
+
+  latest = evidence.max_by(piece => piece.last_tried) else panic("a weak skill has evidence")
+  if not latest.is_recent(since) {
+    lines.push(
+      "  Last practiced on {time.date(latest.last_tried)}, so check it before you teach it."
+    )
+  }
+
+  lines.push("  Could explain {gap.explains.with_noun("recent mistake")}.")
 
   built_on_it = also_weak.filter(later => gap.comes_before(later))
   if not built_on_it.is_empty() {

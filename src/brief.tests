@@ -1,5 +1,5 @@
 import ./attempts { Attempt }
-import ./samples { marked, skill_of, survey_of, tried }
+import ./samples { days, marked, skill_of, survey_of, tried }
 import ./skills { Skill }
 
 test "a whole brief" {
@@ -39,6 +39,23 @@ test "it says when there's no work, no mistake, no gap or nothing left to sugges
   expect brief_of(marked("a", "+h")).ends_with(": 2 exercises (0 missed, 1 hinted, 1 unaided).\n")
   expect brief_of(marked("a", "xx")).contains("No likely gap")
   expect brief_of(marked("a", "xxxxxx")).contains("No unseen exercise is left")
+}
+
+test "a gap with no recent exercise is dated by its latest graded try" {
+  map = [skill_of("b", ["a"]), skill_of("a")]
+  older = [
+    tried("a1", days(20), :correct),
+    tried("a1", days(20) + 10h, :wrong),
+    tried("a2", days(30), :wrong),
+    tried("a3", days(40), :wrong),
+  ]
+  stale = marked("b", "x") + [tried("a4", 2h, :void)] + older
+  expect write("ann", survey_of(map, stale)).contains(
+    "unaided).\n  Last practiced on 2027-02-09, so check it before you teach it.\n  Could explain"
+  )
+
+  fresh = write("ann", survey_of(map, marked("b", "x") + marked("a", "x") + older))
+  expect fresh.contains("Likely gap 1: A") and not fresh.contains("Last practiced")
 }
 
 test "many gaps still make a short brief" {

@@ -54,6 +54,7 @@ test "it pages back just far enough to find an old gap, and suggests nothing fro
 
         Likely gap 1: A
           Scored 33% on 3 exercises since 2027-01-28 (2 missed, 0 hinted, 1 unaided).
+          Last practiced on 2027-01-30, so check it before you teach it.
           Could explain 2 recent mistakes.
           Also weak, and built on it: B
           Example mistakes:
@@ -169,6 +170,7 @@ test "those worlds reach each part of the brief, and overflow each list" {
     "No graded attempts",
     "No likely gap",
     "Likely gap 3",
+    "Last practiced",
     "Mistakes in later skills",
     "Not explained by a gap",
     "tries in that sitting",

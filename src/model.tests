@@ -196,7 +196,14 @@ fn gap_details(gap: Verdict, weak: [Verdict]) -> Text {
   count = gap.counted.size.with_noun("exercise")
   built_on_it = weak.filter(other => other.is_built_on(gap))
   later_mistakes = gap.explained.filter(mark => not mark.skills().has(gap.skill.id))
+  warning = if gap.counted.any(mark => mark.is_recent()) {
+    ""
+  } else {
+    "  Last practiced on {time.date(gap.counted[0].at)}, so check it before you teach it.\n"
+  }
+
   "  Scored {gap.percent()}% on {count} since {oldest} ({tally(gap.counted)}).\n"
+    + warning
     + "  Could explain {gap.explained.size.with_noun("recent mistake")}.\n"
     + list_line("  Also weak, and built on it", names(built_on_it))
     + examples("Example mistakes", gap.counted.filter(mark => mark.credit == 0))

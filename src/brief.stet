@@ -3,7 +3,7 @@ import printf
 import time
 import ./assessment { min_exercises }
 import ./attempts { Outcome }
-import ./diagnosis { Diagnosis, Finding, diagnose, max_examples }
+import ./diagnosis { Diagnosis, Finding, diagnose, first_to_try, max_examples }
 import ./skills { Exercise }
 import ./survey { Survey, Work }
 
@@ -71,8 +71,7 @@ fn gap_details(gap: Finding, also_weak: [Finding], since: Moment) -> List<Text> 
   evidence = gap.assessment.evidence.values()
   oldest = evidence.map(piece => piece.last_tried).min() else panic("a weak skill has evidence")
   outcomes = evidence.map(piece => piece.outcome)
-  score = "{gap.assessment.percent()}% on {evidence.size.with_noun("exercise")}"
-  var lines: List<Text> = ["  Scored {score} since {time.date(oldest)} ({tally(outcomes)})."]
+  var lines: List<Text> = ["  Scored {score(gap)} since {time.date(oldest)} ({tally(outcomes)})."]
 
   latest = evidence.max_by(piece => piece.last_tried) else panic("a weak skill has evidence")
   if not latest.is_recent(since) {
@@ -90,8 +89,20 @@ fn gap_details(gap: Finding, also_weak: [Finding], since: Moment) -> List<Text> 
 
   lines += examples("Example mistakes", gap.own_mistakes)
   lines += examples("Mistakes in later skills", gap.later_mistakes)
-  lines + checks(gap.checks, indent: "  ")
+  lines += checks(gap.checks, indent: "  ")
+  if first_to_try(built_on_it) is some(next) {
+    lines.push("  If it checks out, try next: {name_and_score(next)}")
+    lines += checks(next.checks.first_items(1), indent: "    ")
+  }
+
+  lines
 }
+
+fn score(skill: Finding) -> Text {
+  "{skill.assessment.percent()}% on {skill.assessment.evidence.size.with_noun("exercise")}"
+}
+
+fn name_and_score(skill: Finding) -> Text { "{excerpt(skill.name)} ({score(skill)})" }
 
 fn examples(title: Str, mistakes: [Work]) -> List<Text> {
   if mistakes.is_empty() { return [] }

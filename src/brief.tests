@@ -22,6 +22,8 @@ test "a whole brief" {
       Check with [b4] Solve b4
       Check with [b5] Solve b5
       Check with [b6] Solve b6
+      If it checks out, try next: C (33% on 3 exercises)
+        Check with [c4] Solve c4
 
     Untested (fewer than 3 graded exercises):
       D: 0 exercises, needed in 1 recent mistake
@@ -56,6 +58,32 @@ test "a gap with no recent exercise is dated by its latest graded try" {
 
   fresh = write("ann", survey_of(map, marked("b", "x") + marked("a", "x") + older))
   expect fresh.contains("Likely gap 1: A") and not fresh.contains("Last practiced")
+}
+
+test "the skill to try next is the earliest, even if it's not among the six that are named" {
+  // Each is built on the next, and only b has mistakes, so they're ranked by id.
+  ids = "b c d e f g z a".words().list()
+  map = List.filled_by(7, at => skill_of(ids[at], [ids[at + 1]])) + [skill_of("a")]
+  tries = marked("b", "xxx") + ids[1..].flat_map(id => marked(id, "hhhhhh"))
+  printed = write("ann", survey_of(map, tries))
+  expect printed.contains("built on it: B, C, D, E, F, G and 1 more\n")
+  expect printed.ends_with(
+    "  If it checks out, try next: Z (50% on 6 exercises)\n"
+      + "    No unseen exercise is left to check it with.\n"
+  )
+}
+
+test "of equally early skills, the one to try next explains the most, and then has the first id" {
+  (on_c, next) = each(("xxx", "C"), ("xx+", "B"))
+  map = [skill_of("a"), skill_of("c", ["a"]), skill_of("b", ["a"])]
+  tries = marked("c", on_c) + marked("b", "xx+") + marked("a", "xxx")
+  expect write("ann", survey_of(map, tries)).contains("try next: {next} (")
+}
+
+test "a skill can be next though it's in a cycle, or built on another gap too" {
+  map = [skill_of("a"), skill_of("b"), skill_of("c", ["a", "b", "d"]), skill_of("d", ["c"])]
+  tries = map.flat_map(skill => marked(skill.id, "xxx"))
+  expect write("ann", survey_of(map, tries)).count("try next: C (0% on 3 exercises)\n") == 2
 }
 
 test "many gaps still make a short brief" {

@@ -148,6 +148,11 @@ fn is_earliest(finding: Finding, weak: [Finding]) -> Bool {
   not weak.any(other => other.comes_before(finding))
 }
 
+// Returns the first of these skills that has no other of them before it.
+pub fn first_to_try(ranked: [Finding]) -> read Finding? {
+  ranked.first_where(finding => is_earliest(finding, ranked))
+}
+
 fn unexplained_mistakes(known: Survey, gaps: [Finding]) -> List<Work> {
   proved require known.is_complete()
   proved require every id: SkillId { has_skill(gaps, id) == is_gap(known, id) }

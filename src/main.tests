@@ -69,6 +69,8 @@ test "it pages back just far enough to find an old gap, and suggests nothing fro
               answered "wrong answer" on 2027-03-01
           Check with [a5] Solve a5
           Check with [a6] Solve a6
+          If it checks out, try next: B (33% on 3 exercises)
+            Check with [b4] Solve b4
 
         """,
     }
@@ -172,6 +174,7 @@ test "those worlds reach each part of the brief, and overflow each list" {
     "Likely gap 3",
     "Last practiced",
     "Mistakes in later skills",
+    "If it checks out",
     "Not explained by a gap",
     "tries in that sitting",
     "No unseen exercise",

@@ -97,6 +97,8 @@ fn verdict_on(world: World, skill: Skill, marks: [Mark], mistakes: [Mark]) -> Ve
 
 fn Verdict.percent(self) -> Int { @counted.sum(mark => mark.credit) / @counted.size }
 
+fn Verdict.scored(self) -> Text { "{@skill.name} ({@percent()}% on {@counted.size} exercises)" }
+
 fn Verdict.is_built_on(self, other: Verdict) -> Bool {
   @rests_on.has(other.skill.id) and not other.rests_on.has(@skill.id)
 }
@@ -209,6 +211,14 @@ fn gap_details(gap: Verdict, weak: [Verdict]) -> Text {
     + examples("Example mistakes", gap.counted.filter(mark => mark.credit == 0))
     + examples("Mistakes in later skills", later_mistakes)
     + checks("  ", gap.unseen.first_items(3))
+    + next_step(built_on_it)
+}
+
+fn next_step(built_on_it: [Verdict]) -> Text {
+  if built_on_it.is_empty() { return "" }
+
+  next = built_on_it.filter(one => built_on_it.all(other => not one.is_built_on(other)))[0]
+  "  If it checks out, try next: {next.scored()}\n" + checks("    ", next.unseen.first_items(1))
 }
 
 // In a generated world, an exercise's prompt is "Solve" and its id.

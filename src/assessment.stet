@@ -8,7 +8,11 @@ import ./skills { Skill }
 pub const min_exercises = 3
 const pass_percent = 60
 
-pub type Standing = untested | weak | solid
+// How many exercises a second look makes up.
+pub type LookSize = Int where 3 <= it <= 50
+
+// A cleared skill seemed weak at first, but is solid on a second look.
+pub type Standing = untested | weak | cleared | solid
 
 pub type Assessment {
   pub readonly evidence: Map<ExerciseId, Evidence>,
@@ -18,19 +22,40 @@ pub type Assessment {
   claim every id, piece in @evidence { piece.exercise == id }
   // Too little evidence is called untested, and never weak.
   claim (@standing == :untested) == (@evidence.size < 3)
-  claim @standing == standing_on(@evidence.values())
+  claim standing_on(@evidence.values()) == if @standing == :cleared { :solid } else { @standing }
 
-pub spec fn standing_on(evidence: [Evidence]) -> Standing {
+spec fn standing_on(evidence: [Evidence]) -> Standing {
   if evidence.size < 3 { return :untested }
   if evidence.sum(piece => piece.outcome.credit) < 60 * evidence.size { :weak } else { :solid }
 }
 
-// The pieces that a skill is judged on: all of its recent ones, and older ones to make up three.
-pub spec fn counted(skill: Skill, newest_first: [Evidence], since: Moment) -> [Evidence] {
+// The pieces in one look at a skill: all of its recent ones, and older ones to make up `enough`.
+spec fn counted(skill: Skill, newest_first: [Evidence], since: Moment, enough: Int) -> [Evidence] {
   oldest = newest_first.last() else return []
-  newer = counted(skill, newest_first[..newest_first.size - 1], since)
-  is_needed = oldest.last_tried >= since or newer.size < 3
+  newer = counted(skill, newest_first[..newest_first.size - 1], since, enough)
+  is_needed = oldest.last_tried >= since or newer.size < enough
   if skill.lists(oldest.exercise) and is_needed { newer + [oldest] } else { newer }
+}
+
+spec fn first_look(skill: Skill, past: History, since: Moment) -> [Evidence] {
+  counted(skill, past.evidence.values(), since, 3)
+}
+
+spec fn gets_second_look(skill: Skill, past: History, since: Moment) -> Bool {
+  first = first_look(skill, past, since)
+  recent = first.filter(piece => piece.last_tried >= since)
+  standing_on(first) == :weak
+    and (recent.size < 2 or (recent.size == 2 and any piece in recent { piece.outcome != :missed }))
+}
+
+spec fn judged_on(skill: Skill, past: History, since: Moment, look_size: Int) -> [Evidence] {
+  enough = if gets_second_look(skill, past, since) { look_size } else { 3 }
+  counted(skill, past.evidence.values(), since, enough)
+}
+
+pub spec fn standing_of(skill: Skill, past: History, since: Moment, look_size: Int) -> Standing {
+  standing = standing_on(judged_on(skill, past, since, look_size))
+  if standing == :solid and gets_second_look(skill, past, since) { :cleared } else { standing }
 }
 
 fn total_credit(evidence: [Evidence]) -> Int { evidence.sum(piece => piece.outcome.credit) }
@@ -48,9 +73,10 @@ fn judge(evidence: [Evidence]) -> Standing {
 }
 
 // Judges a skill on all of its recent exercises. If those are too few, the newest of its older ones
-// make up the number.
-pub fn assess(skill: Skill, past: History, since: Moment) -> Assessment {
-  claim result.evidence.values() == counted(skill, past.evidence.values(), since)
+// make up `enough`.
+fn look(skill: Skill, past: History, since: Moment, enough: Int) -> Assessment {
+  claim result.evidence.values() == counted(skill, past.evidence.values(), since, enough)
+  claim result.standing != :cleared
 
   // The evidence is the student's own work on this skill.
   claim every id, piece in result.evidence {
@@ -60,12 +86,14 @@ pub fn assess(skill: Skill, past: History, since: Moment) -> Assessment {
   // Work is left out only if it's old, and there's enough without it.
   claim every exercise in skill.exercises {
     if past.evidence.get(exercise.id) is some(piece) and not result.evidence.has(exercise.id) {
-      piece.last_tried < since and result.evidence.size >= 3
+      piece.last_tried < since and result.evidence.size >= enough
     }
   }
 
   // Old work only ever makes up the number.
-  claim every _, piece in result.evidence { piece.last_tried >= since or result.evidence.size <= 3 }
+  claim every _, piece in result.evidence {
+    piece.last_tried >= since or result.evidence.size <= enough
+  }
 
   newest_first =
     skill.exercises.filter_map(exercise => past.evidence.position(exercise.id)).sorted()
@@ -85,31 +113,59 @@ pub fn assess(skill: Skill, past: History, since: Moment) -> Assessment {
   for at, position in newest_first {
     invariant passed == if at == 0 { 0 } else { newest_first[at - 1] + 1 }
     invariant 0 <= passed <= pieces.size
-    invariant evidence.values() == counted(skill, pieces[..passed], since)
+    invariant evidence.values() == counted(skill, pieces[..passed], since, enough)
     invariant every id, piece in evidence {
       past.evidence.position(id) is some(place) and place < passed and pieces[place] == piece
     }
 
-    invariant every _, piece in evidence { piece.last_tried >= since or evidence.size <= 3 }
+    invariant every _, piece in evidence { piece.last_tried >= since or evidence.size <= enough }
     invariant every done in newest_first[..at] {
       evidence.has(past.evidence.key_at(done))
-        or (past.evidence.value_at(done).last_tried < since and evidence.size >= 3)
+        or (past.evidence.value_at(done).last_tried < since and evidence.size >= enough)
     }
 
     piece = past.evidence.value_at(position)
     prove if passed <= position {
-      counted(skill, pieces[..position], since) == counted(skill, pieces[..passed], since)
+      counted(skill, pieces[..position], since, enough)
+        == counted(skill, pieces[..passed], since, enough)
     } by {
-      others_dont_count(skill, pieces, since, passed, position)
+      others_dont_count(skill, pieces, since, enough, passed, position)
     }
 
     prove if passed <= position { not evidence.has(piece.exercise) }
     spec passed = position + 1
-    if piece.is_recent(since) or evidence.size < min_exercises { evidence[piece.exercise] = piece }
+    if piece.is_recent(since) or evidence.size < enough { evidence[piece.exercise] = piece }
   }
 
-  proof others_dont_count(skill, pieces, since, passed, pieces.size)
+  proof others_dont_count(skill, pieces, since, enough, passed, pieces.size)
   Assessment { standing: judge(evidence.values()), evidence }
+}
+
+// A student who missed the only two recent exercises may have forgotten the skill, so older work
+// mustn't clear it.
+fn Assessment.calls_for_second_look(self, since: Moment) -> Bool {
+  if @standing != :weak { return false }
+
+  recent = @evidence.values().filter(piece => piece.is_recent(since))
+  may_be_forgotten = recent.size == 2 and recent.all(piece => piece.outcome == :missed)
+  recent.size < min_exercises and not may_be_forgotten
+}
+
+// Judges a skill, and takes a second look before it blames one that's had little practice lately.
+pub fn assess(skill: Skill, past: History, since: Moment, look_size: LookSize) -> Assessment {
+  claim result.evidence.values() == judged_on(skill, past, since, look_size)
+  claim result.standing == standing_of(skill, past, since, look_size)
+
+  // The evidence is the student's own work on this skill.
+  claim every id, piece in result.evidence {
+    past.evidence.get(id) == piece and skill.exercises.any(exercise => exercise.id == id)
+  }
+
+  first = look(skill, past, since, min_exercises)
+  if not first.calls_for_second_look(since) { return first }
+
+  second = look(skill, past, since, look_size)
+  if second.standing == :solid { Assessment { ..second, standing: :cleared } } else { second }
 }
 
 // Rounds down, so that a weak skill never shows the pass mark.
@@ -119,16 +175,15 @@ pub fn Assessment.percent(self) -> Int {
   total_credit(@evidence.values()) / @evidence.size
 }
 
-// Whether reading further back could change the skill's assessment. The list of attempted exercises
-// tells us when there's nothing more to find, which saves reading a whole history for a skill that
-// the student never practiced.
+// Whether reading further back could change the skill's assessment.
 pub fn needs_older_attempts(
   skill: Skill,
   past: History,
   since: Moment,
+  look_size: LookSize,
   attempted: Set<ExerciseId>,
 ) -> Bool {
-  claim result == not is_settled(skill, past, since, attempted)
+  claim result == not is_settled(skill, past, since, look_size, attempted)
 
   // Three recent exercises are always enough.
   claim if past.has_sittings_since(since)
@@ -139,47 +194,80 @@ pub fn needs_older_attempts(
   }
 
   proof recent_work_comes_first(skill, past.evidence.values(), since)
-  so_far = assess(skill, past, since)
+  first = look(skill, past, since, min_exercises)
+  if first.could_change(skill, past, min_exercises, attempted) { return true }
 
+  first.calls_for_second_look(since)
+    and look(skill, past, since, look_size).could_change(skill, past, look_size, attempted)
+}
+
+// The list of attempted exercises tells us when there's nothing more to find, which saves reading a
+// whole history for a skill that the student never practiced.
+fn Assessment.could_change(
+  self,
+  skill: Skill,
+  past: History,
+  enough: Int,
+  attempted: Set<ExerciseId>,
+) -> Bool {
   // Having seen an exercise isn't enough, since a graded try may lie behind a voided one.
   has_unread = skill.exercises.any(
     exercise => attempted.has(exercise.id) and not past.evidence.has(exercise.id)
   )
-  has_cut_sitting = so_far.evidence.any((_, piece) => not past.has_sittings_since(piece.last_tried))
-  (so_far.standing == :untested and has_unread) or has_cut_sitting
+  has_cut_sitting = @evidence.any((_, piece) => not past.has_sittings_since(piece.last_tried))
+  (@evidence.size < enough and has_unread) or has_cut_sitting
 }
 
-// The skill has enough evidence or all that there is, and none of its sittings is cut short.
-pub spec fn is_settled(
+// A look has enough evidence or all that there is, and none of its sittings is cut short.
+spec fn is_whole_look(
   skill: Skill,
   past: History,
   since: Moment,
+  enough: Int,
   attempted: Set<ExerciseId>,
 ) -> Bool {
-  evidence = counted(skill, past.evidence.values(), since)
+  evidence = counted(skill, past.evidence.values(), since, enough)
   has_all = every exercise in skill.exercises {
     past.evidence.has(exercise.id) or not attempted.has(exercise.id)
   }
 
-  (evidence.size >= 3 or has_all)
+  (evidence.size >= enough or has_all)
     and every piece in evidence { past.has_sittings_since(piece.last_tried) }
 }
 
-// Once paging stops for a skill, no older attempts can change its evidence, and so its verdict.
+// The first look is whole, and so is the second if the skill gets one.
+pub spec fn is_settled(
+  skill: Skill,
+  past: History,
+  since: Moment,
+  look_size: Int,
+  attempted: Set<ExerciseId>,
+) -> Bool {
+  is_whole_look(skill, past, since, 3, attempted)
+    and if gets_second_look(skill, past, since) {
+      is_whole_look(skill, past, since, look_size, attempted)
+    }
+}
+
+// Once paging stops for a skill, no older attempts can change its evidence or its verdict.
 // - It believes that the attempted list has every exercise that's still to be found.
 pub proof fn settled_is_final(
   skill: Skill,
   past: History,
   further: History,
   since: Moment,
+  look_size: Int,
   attempted: Set<ExerciseId>,
 ) {
-  require past.has_sittings_since(since), is_settled(skill, past, since, attempted)
+  require past.has_sittings_since(since), is_settled(skill, past, since, look_size, attempted)
   require further.continues(past), further.is_old_work_in(attempted, since)
 
-  claim counted(skill, further.evidence.values(), since)
-    == counted(skill, past.evidence.values(), since)
-  claim is_settled(skill, further, since, attempted)
+  claim judged_on(skill, further, since, look_size) == judged_on(skill, past, since, look_size)
+  claim standing_of(skill, further, since, look_size) == standing_of(skill, past, since, look_size)
+  claim is_settled(skill, further, since, look_size, attempted)
 
-  settled_up_to(skill, past, further, since, attempted, further.evidence.size)
+  whole_up_to(skill, past, further, since, 3, attempted, further.evidence.size)
+  if gets_second_look(skill, past, since) {
+    whole_up_to(skill, past, further, since, look_size, attempted, further.evidence.size)
+  }
 }

@@ -35,7 +35,7 @@ fn summary(known: Survey) -> List<Text> {
 
   if not known.unmapped.is_empty() {
     lines.push(
-      "Left out, because they aren't in the curriculum: {short_list(known.unmapped.map(id => id[..]))}"
+      "Left out, because they aren't in the curriculum: {short_list(known.unmapped, id => excerpt(id))}"
     )
   }
 
@@ -63,6 +63,10 @@ fn findings(found: Diagnosis, since: Moment) -> List<Text> {
   }
 
   if not found.untested.is_empty() { lines += untested_section(found.untested) }
+  if not found.cleared.is_empty() {
+    lines += ["", "Cleared by a second look: {short_list(found.cleared, name_and_score)}"]
+  }
+
   if not found.solid.is_empty() { lines += ["", "Looks solid: {names(found.solid)}"] }
   lines
 }
@@ -156,9 +160,9 @@ fn tally(outcomes: [Outcome]) -> Text {
     .join(", ")
 }
 
-fn names(skills: [Finding]) -> Text { short_list(skills.map(skill => skill.name[..])) }
+fn names(skills: [Finding]) -> Text { short_list(skills, skill => excerpt(skill.name)) }
 
-fn short_list(items: [Str]) -> Text {
-  shown = items.first_items(max_named).map(excerpt).join(", ")
+fn short_list<T>(items: [T], show: fn(T) -> Text) -> Text {
+  shown = items.first_items(max_named).map(show).join(", ")
   if items.size > max_named { "{shown} and {items.size - max_named} more" } else { shown }
 }

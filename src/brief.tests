@@ -86,6 +86,19 @@ test "a skill can be next though it's in a cycle, or built on another gap too" {
   expect write("ann", survey_of(map, tries)).count("try next: C (0% on 3 exercises)\n") == 2
 }
 
+test "cleared skills are listed like solid ones, and keep their scores if their names are cut" {
+  ids = "g f e d c b a".words().list()
+  var map = ids.map(id => skill_of(id)) + [skill_of("z", ids.map(id => skills.SkillId(id)))]
+  map[6].name = "A".repeat(600)
+  older =
+    ids.flat_map(id => marked(id, "xx+++")).map(made => Attempt { ..made, at: made.at - days(20) })
+  expect write("ann", survey_of(map, marked("z", "x++") + older)).ends_with(
+    "\n\nCleared by a second look: {"A".repeat(500)}… (60% on 5 exercises), "
+      + "B C D E F".words().map(name => "{name} (60% on 5 exercises)").join(", ")
+      + " and 1 more\n\nLooks solid: Z\n"
+  )
+}
+
 test "many gaps still make a short brief" {
   ids = "a b c d e f g h i j k".words().list()
   known = survey_of(ids.map(id => skill_of(id)), ids.flat_map(id => marked(id, "xxx")))

@@ -1,7 +1,7 @@
 // Finds the earliest weak skills that could explain the recent mistakes.
 part proofs/diagnosis
 
-import ./assessment { Assessment, Standing, assess, counted, standing_on }
+import ./assessment { Assessment, Standing, assess, standing_of }
 import ./skills { Exercise, Skill, SkillId }
 import ./survey { Survey, Work }
 
@@ -29,6 +29,7 @@ pub data Diagnosis {
   gaps: List<Finding>,
   also_weak: List<Finding>,
   untested: List<Finding>,
+  cleared: List<Finding>,
   solid: List<Finding>,
   unexplained: List<Work>,  // the recent mistakes that no gap could explain
 }
@@ -46,7 +47,7 @@ spec fn is_sound(finding: Finding, known: Survey) -> Bool {
 
 spec fn has_standing(known: Survey, id: SkillId, standing: Standing) -> Bool {
   known.skills.get(id) is some(skill)
-    and standing_on(counted(skill, known.past.evidence.values(), known.since)) == standing
+    and standing_of(skill, known.past, known.since, known.look_size) == standing
 }
 
 spec fn is_behind_a_mistake(known: Survey, id: SkillId) -> Bool {
@@ -97,6 +98,10 @@ pub fn diagnose(known: Survey) -> Diagnosis {
     has_skill(result.untested, id) == is_suspect(known, id, :untested)
   }
 
+  claim every id: SkillId {
+    has_skill(result.cleared, id) == is_suspect(known, id, :cleared)
+  }
+
   claim every id: SkillId { has_skill(result.solid, id) == is_suspect(known, id, :solid) }
 
   // However the prerequisites are tangled, the tutor isn't told that there's no gap, or that a
@@ -128,16 +133,25 @@ pub fn diagnose(known: Survey) -> Diagnosis {
   gaps = weak.filter(finding => is_earliest(finding, weak))
   also_weak = weak.filter(finding => not is_earliest(finding, weak))
   untested = with_standing(findings, :untested)
+  cleared = with_standing(findings, :cleared)
   solid = with_standing(findings, :solid)
   proof {
     sorts_by_standing(known, findings, :weak, weak)
     sorts_by_standing(known, findings, :untested, untested)
+    sorts_by_standing(known, findings, :cleared, cleared)
     sorts_by_standing(known, findings, :solid, solid)
     earliest_are_gaps(known, weak, gaps, also_weak)
     weakness_leads_to_a_gap(known)
   }
 
-  Diagnosis { unexplained: unexplained_mistakes(known, gaps), gaps, also_weak, untested, solid }
+  Diagnosis {
+    unexplained: unexplained_mistakes(known, gaps),
+    gaps,
+    also_weak,
+    untested,
+    cleared,
+    solid,
+  }
 }
 
 fn with_standing(findings: [Finding], standing: Standing) -> List<Finding> {
@@ -203,7 +217,7 @@ fn suspects(known: Survey) -> List<Finding> {
     prove (explains > 0) == is_behind_a_mistake(known, id)
     if explains == 0 { continue }
 
-    assessed = assess(skill, known.past, known.since)
+    assessed = assess(skill, known.past, known.since, known.look_size)
     findings.push(Finding {
       id,
       name: skill.name,

@@ -1,5 +1,5 @@
 // Asks the two services for what a brief needs, and joins their answers.
-import ./assessment { is_settled, needs_older_attempts, settled_is_final }
+import ./assessment { LookSize, is_settled, needs_older_attempts, settled_is_final }
 import ./attempts { ExerciseId }
 import ./curriculum { Curriculum }
 import ./history { Evidence }
@@ -7,13 +7,15 @@ import ./practice { Feed, Practice }
 import ./skills { Exercise, Skill, SkillId }
 import ./survey { Survey, Work, covers_mistakes }
 
-pub fn gather(source: Practice, course: Curriculum, since: Moment) -> Survey {
+pub fn gather(source: Practice, course: Curriculum, since: Moment, look_size: LookSize) -> Survey {
   // Paging stops early only when older attempts can't change the recent work, or any skill's
   // evidence (see history.recent_work_is_final and assessment.settled_is_final).
   claim if succeeds and not result.has_last_page {
     result.past.has_sittings_since(since)
       and if result.past.is_old_work_in(result.attempted, since) {
-        every _, skill in result.skills { is_settled(skill, result.past, since, result.attempted) }
+        every _, skill in result.skills {
+          is_settled(skill, result.past, since, look_size, result.attempted)
+        }
       }
   }
 
@@ -36,7 +38,9 @@ pub fn gather(source: Practice, course: Curriculum, since: Moment) -> Survey {
     }
   }
 
-  claim if succeeds { result.since == since and result.is_complete() }
+  claim if succeeds {
+    result.since == since and result.look_size == look_size and result.is_complete()
+  }
 
   // The list of attempted exercises is just as the practice service gave it.
   claim if succeeds {
@@ -59,10 +63,11 @@ pub fn gather(source: Practice, course: Curriculum, since: Moment) -> Survey {
   drop_unmapped_exercises(edit suspects, Set.of(unmapped))
 
   attempted = source.attempted()
-  page_back(edit feed, source, suspects, since, attempted)
+  page_back(edit feed, source, suspects, since, look_size, attempted)
 
   Survey {
     since,
+    look_size,
     has_last_page: proof_only(feed.is_finished()),
     past: feed.past,
     attempted,
@@ -84,10 +89,14 @@ fn page_back(
   source: Practice,
   suspects: Map<SkillId, Skill>,
   since: Moment,
+  look_size: LookSize,
   attempted: Set<ExerciseId>,
 ) {
   proved require feed.is_finished() or feed.past.has_sittings_since(since)
-  claim if succeeds { has_enough(feed, suspects.values(), since, attempted) }
+  claim if succeeds {
+    has_enough(feed, suspects.values(), since, look_size, attempted)
+  }
+
   claim if succeeds { feed.past.recent(since) == (old feed.past).recent(since) }
   claim if succeeds { practice.Pager.read never failed }
 
@@ -95,12 +104,12 @@ fn page_back(
   claim before practice.Pager.read(_, _) { last needs_older_attempts returned true }
 
   for at in 0..suspects.size {
-    invariant has_enough(feed, suspects.values()[..at], since, attempted)
+    invariant has_enough(feed, suspects.values()[..at], since, look_size, attempted)
     invariant feed.past.recent(since) == (old feed.past).recent(since)
 
     spec before = feed.past
     skill = suspects.value_at(at)
-    feed.read_while(source, past => needs_older_attempts(skill, past, since, attempted))
+    feed.read_while(source, past => needs_older_attempts(skill, past, since, look_size, attempted))
 
     proof if before.has_sittings_since(since) {
       history.recent_work_is_final(before, feed.past, since)
@@ -109,19 +118,25 @@ fn page_back(
     // Reading on for this skill doesn't unsettle the earlier ones.
     prove every earlier in suspects.values()[..at] {
       if not feed.is_finished() and feed.past.is_old_work_in(attempted, since) {
-        is_settled(earlier, feed.past, since, attempted)
+        is_settled(earlier, feed.past, since, look_size, attempted)
       }
     } by {
-      settled_is_final(earlier, before, feed.past, since, attempted)
+      settled_is_final(earlier, before, feed.past, since, look_size, attempted)
     }
   }
 }
 
-spec fn has_enough(feed: Feed, skills: [Skill], since: Moment, attempted: Set<ExerciseId>) -> Bool {
+spec fn has_enough(
+  feed: Feed,
+  skills: [Skill],
+  since: Moment,
+  look_size: Int,
+  attempted: Set<ExerciseId>,
+) -> Bool {
   feed.is_finished()
     or (feed.past.has_sittings_since(since)
       and if feed.past.is_old_work_in(attempted, since) {
-        every skill in skills { is_settled(skill, feed.past, since, attempted) }
+        every skill in skills { is_settled(skill, feed.past, since, look_size, attempted) }
       })
 }
 

@@ -1,4 +1,4 @@
-// lesson-brief STUDENT [--days N]
+// lesson-brief STUDENT [--days N] [--evidence N]
 //
 // PRACTICE_URL and CURRICULUM_URL say where the two services are. PRACTICE_TOKEN and
 // CURRICULUM_TOKEN are their bearer tokens, if they need any.
@@ -9,6 +9,7 @@ import settings
 import system
 import tasks
 import web
+import ./assessment { LookSize }
 import ./brief
 import ./curriculum { Curriculum }
 import ./gather { gather }
@@ -21,8 +22,9 @@ const max_minutes = 5  // That's all the time that the tutor has.
 // Prints a student's likely gaps, with example mistakes and unseen exercises to check them. Set
 // PRACTICE_URL and CURRICULUM_URL, and if they're needed, PRACTICE_TOKEN and CURRICULUM_TOKEN.
 data Options {
-  student: Student,  // the student's id in the practice service
-  days: Days = 14,   // how many days count as recent
+  student: Student,         // the student's id in the practice service
+  days: Days = 14,          // how many days count as recent
+  evidence: LookSize = 10,  // how many exercises a second look at a weak skill uses
 }
 
 Options is cli.Cli { student as "STUDENT" }
@@ -52,8 +54,13 @@ fn curriculum_client() -> web.Client {
   service.client(url, auth)
 }
 
-fn gather_in_time(source: Practice, course: Curriculum, since: Moment) -> Survey {
-  tasks.limit_waits(1m * max_minutes, () => gather(source, course, since) catch e {
+fn gather_in_time(
+  source: Practice,
+  course: Curriculum,
+  since: Moment,
+  look_size: LookSize,
+) -> Survey {
+  tasks.limit_waits(1m * max_minutes, () => gather(source, course, since, look_size) catch e {
     if not tasks.is_canceled() { fail e }
     fail ServiceFailure { message: "gave up after {max_minutes} minutes: {e.message}" }
   })
@@ -71,7 +78,12 @@ fn main() -> u8 {
     return io.report(2, "lesson-brief: {e}")
   }
 
-  known = gather_in_time(source, course, Clock.now() - 24h * options.days) catch e {
+  known = gather_in_time(
+    source,
+    course,
+    Clock.now() - 24h * options.days,
+    options.evidence,
+  ) catch e {
     return io.report(1, "lesson-brief: {system.unquoted_line(e.message)}")
   }
 

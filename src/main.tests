@@ -47,7 +47,7 @@ fn old_gap() -> World {
 test "it pages back just far enough to find an old gap, and suggests nothing from further back" {
   with_world(old_gap(), () => {
     calls = checkpoint()
-    expect run_command("ann") == CommandResult {
+    expect run_command("ann --evidence 3") == CommandResult {
       stdout: """
         Lesson brief for ann
         Since 2027-02-15: 3 exercises (2 missed, 0 hinted, 1 unaided).
@@ -178,6 +178,7 @@ test "those worlds reach each part of the brief, and overflow each list" {
     "Not explained by a gap",
     "tries in that sitting",
     "No unseen exercise",
+    "Cleared by a second look",
   ] {
     expect lines.any(line => line.contains(part))
   }

@@ -76,20 +76,34 @@ fn behind(world: World, starts: [SkillId]) -> Set<SkillId> {
 data Verdict {
   skill: Skill,
   rests_on: Set<SkillId>,
+  has_second_look: Bool,
+  wanted: Int,  // how many exercises older work has to make up
   counted: List<Mark>,
   explained: List<Mark>,
   unseen: List<Exercise>,
 }
 
-fn verdict_on(world: World, skill: Skill, marks: [Mark], mistakes: [Mark]) -> Verdict {
+fn verdict_on(
+  world: World,
+  skill: Skill,
+  marks: [Mark],
+  mistakes: [Mark],
+  evidence: Int,
+) -> Verdict {
   own = marks.filter(mark => counts_for(mark, skill))
   unseen = skill.exercises.filter(
     exercise => world.attempts.all(attempt => attempt.exercise != exercise.id)
   )
+  recent = own.filter(mark => mark.is_recent())
+  seems_weak = own.size >= 3 and own[..3].sum(mark => mark.credit) < 180
+  has_second_look = seems_weak and recent.size < 3 and recent.map(mark => mark.credit) != [0, 0]
+  wanted = if has_second_look { evidence } else { 3 }
   Verdict {
     skill,
     rests_on: behind(world, [skill.id]),
-    counted: own.first_items(max(3, own.count(mark => mark.is_recent()))),
+    has_second_look,
+    wanted,
+    counted: own.first_items(max(wanted, recent.size)),
     explained: mistakes.filter(mark => behind(world, mark.skills()).has(skill.id)),
     unseen: Set.of(unseen).keys().sorted_by(exercise => exercise.skills.size),
   }
@@ -104,10 +118,10 @@ fn Verdict.is_built_on(self, other: Verdict) -> Bool {
 }
 
 // These are the skills behind a recent mistake, in the order of the brief's lists.
-fn suspects_of(world: World, marks: [Mark]) -> List<Verdict> {
+fn suspects_of(world: World, marks: [Mark], evidence: Int) -> List<Verdict> {
   mistakes = marks.filter(mark => mark.is_recent_mistake())
   world.skills
-    .map(skill => verdict_on(world, skill, marks, mistakes))
+    .map(skill => verdict_on(world, skill, marks, mistakes, evidence))
     .filter(verdict => not verdict.explained.is_empty())
     .sorted_by(verdict => verdict.skill.id[..])
     .sorted_by(verdict => -verdict.explained.size)
@@ -116,12 +130,12 @@ fn suspects_of(world: World, marks: [Mark]) -> List<Verdict> {
 // ## The pages
 
 // How many pages of attempts have to be fetched.
-pub fn expected_pages(world: World) -> Int {
+pub fn expected_pages(world: World, evidence: Int = 10) -> Int {
   marks = marks_of(world)
 
   // It takes one attempt from before a sitting to show that the sitting is whole.
   var needed = world.attempts.count(attempt => now() - attempt.at < 336h + 12h) + 1
-  for verdict in suspects_of(world, marks) {
+  for verdict in suspects_of(world, marks, evidence) {
     for mark in verdict.counted {
       needed = max(needed, world.attempts.count(attempt => mark.at - attempt.at <= 12h) + 1)
     }
@@ -132,7 +146,7 @@ pub fn expected_pages(world: World) -> Int {
         and marks.all(mark => mark.id != exercise.id)
     })
 
-    if verdict.counted.size < 3 and has_voided { needed = world.attempts.size }
+    if verdict.counted.size < verdict.wanted and has_voided { needed = world.attempts.size }
   }
 
   max(1, min(needed, world.attempts.size).ceil_div(world.page_size))
@@ -140,7 +154,7 @@ pub fn expected_pages(world: World) -> Int {
 
 // ## The brief
 
-pub fn expected_brief(world: World) -> Text {
+pub fn expected_brief(world: World, evidence: Int = 10) -> Text {
   marks = marks_of(world)
   recent = marks.filter(mark => mark.is_recent())
   known = recent.filter(mark => mark.exercise is not none)
@@ -157,7 +171,7 @@ pub fn expected_brief(world: World) -> Text {
   text += list_line("Left out, because they aren't in the curriculum", unknown)
   if mistakes.is_empty() { return text }
 
-  text + findings(suspects_of(world, marks), mistakes)
+  text + findings(suspects_of(world, marks, evidence), mistakes)
 }
 
 fn findings(suspects: [Verdict], mistakes: [Mark]) -> Text {
@@ -190,7 +204,9 @@ fn findings(suspects: [Verdict], mistakes: [Mark]) -> Text {
   }
 
   text += list_line("  Also", names(untested[min(3, untested.size)..]))
-  text + list_line("\nLooks solid", names(solid))
+  cleared = solid.filter(verdict => verdict.has_second_look)
+  text += list_line("\nCleared by a second look", cleared.map(verdict => verdict.scored()))
+  text + list_line("\nLooks solid", names(solid.filter(verdict => not verdict.has_second_look)))
 }
 
 fn gap_details(gap: Verdict, weak: [Verdict]) -> Text {

@@ -43,6 +43,7 @@ pub fn survey_of(map: [Skill], newest_first: [Attempt]) -> Survey {
 
   Survey {
     since,
+    look_size: 10,
     attempted: past.seen,
     past,
     recent,

@@ -2,6 +2,7 @@
 part proofs/survey
 
 import graph
+import ./assessment { LookSize }
 import ./attempts { ExerciseId }
 import ./history { Evidence, History }
 import ./skills { Exercise, Skill, SkillId, has_all_prerequisites }
@@ -13,6 +14,7 @@ pub fn Work.is_mistake(self) -> Bool { @evidence.outcome == :missed }
 
 pub data Survey {
   since: Moment,  // when the recent period began
+  look_size: LookSize,
   past: History,
   attempted: Set<ExerciseId>,   // the full list, however far back `past` goes
   recent: List<Work>,           // newest first

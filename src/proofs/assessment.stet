@@ -1,36 +1,46 @@
 // Lemmas about `counted`, each by induction on the pieces of evidence.
 part of assessment
 
-proof fn others_dont_count(skill: Skill, pieces: [Evidence], since: Moment, from: Int, to: Int) {
+proof fn others_dont_count(
+  skill: Skill,
+  pieces: [Evidence],
+  since: Moment,
+  enough: Int,
+  from: Int,
+  to: Int,
+) {
   require 0 <= from <= to <= pieces.size
   require every at in from..to { not skill.lists(pieces[at].exercise) }
 
-  claim counted(skill, pieces[..to], since) == counted(skill, pieces[..from], since)
+  claim counted(skill, pieces[..to], since, enough) == counted(skill, pieces[..from], since, enough)
 
-  if from < to { others_dont_count(skill, pieces, since, from, to - 1) }
+  if from < to {
+    others_dont_count(skill, pieces, since, enough, from, to - 1)
+  }
 }
 
-proof fn settled_up_to(
+proof fn whole_up_to(
   skill: Skill,
   past: History,
   further: History,
   since: Moment,
+  enough: Int,
   attempted: Set<ExerciseId>,
   count: Int,
 ) {
-  require past.has_sittings_since(since), is_settled(skill, past, since, attempted)
+  require past.has_sittings_since(since), is_whole_look(skill, past, since, enough, attempted)
   require further.continues(past), further.is_old_work_in(attempted, since)
   require 0 <= count <= further.evidence.size
 
-  claim counted(skill, further.evidence.values()[..count], since)
-    == counted(skill, past.evidence.values()[..min(count, past.evidence.size)], since)
+  claim counted(skill, further.evidence.values()[..count], since, enough)
+    == counted(skill, past.evidence.values()[..min(count, past.evidence.size)], since, enough)
 
   if count > 0 {
-    settled_up_to(skill, past, further, since, attempted, count - 1)
+    whole_up_to(skill, past, further, since, enough, attempted, count - 1)
   }
 
   if count <= past.evidence.size {
-    counted_stays_counted(skill, past.evidence.values(), since, count)
+    counted_stays_counted(skill, past.evidence.values(), since, enough, count)
   } else {
     // This piece is new, so it's old and it's on the attempted list.
     found = further.evidence.values()[count - 1]
@@ -38,13 +48,20 @@ proof fn settled_up_to(
   }
 }
 
-proof fn counted_stays_counted(skill: Skill, pieces: [Evidence], since: Moment, count: Int) {
+proof fn counted_stays_counted(
+  skill: Skill,
+  pieces: [Evidence],
+  since: Moment,
+  enough: Int,
+  count: Int,
+) {
   require 0 <= count <= pieces.size
 
-  claim counted(skill, pieces[..count], since).is_prefix_of(counted(skill, pieces, since))
+  claim counted(skill, pieces[..count], since, enough)
+    .is_prefix_of(counted(skill, pieces, since, enough))
 
   if count < pieces.size {
-    counted_stays_counted(skill, pieces[..pieces.size - 1], since, count)
+    counted_stays_counted(skill, pieces[..pieces.size - 1], since, enough, count)
   }
 }
 
@@ -52,7 +69,7 @@ proof fn recent_work_comes_first(skill: Skill, pieces: [Evidence], since: Moment
   require history.is_newest_first(pieces)
 
   spec recent = pieces.count(piece => skill.lists(piece.exercise) and piece.last_tried >= since)
-  spec evidence = counted(skill, pieces, since)
+  spec evidence = counted(skill, pieces, since, 3)
   claim evidence.size >= recent
   claim if recent >= 3 or every piece in pieces { piece.last_tried >= since } {
     every piece in evidence { piece.last_tried >= since }

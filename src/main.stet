@@ -32,6 +32,12 @@ Options is cli.Cli { student as "STUDENT" }
 type Student = Text where not it.is_empty(), "can't be empty"
 type Days = Int where 1 <= it <= 36_500  // A century keeps the period's start a printable date.
 
+// By itself, cli only gives the range for a value that it can read as a number.
+fn report_usage(e: cli.Error) -> u8 {
+  if "{e.name}" != "--evidence" { return cli.report(e) }
+  cli.report(cli.invalid("lesson-brief", "--evidence must be a whole number from 3 to 50"))
+}
+
 fn practice_client() -> web.Client {
   url = settings.url("PRACTICE_URL") else fail error.bad_request("PRACTICE_URL isn't set")
   auth = if settings.has("PRACTICE_TOKEN") {
@@ -70,7 +76,7 @@ fn main() -> u8 {
   // A brief is written only once all of its data has come.
   claim before io.write_stdout(_) { gather returned _ }
 
-  options = cli.read<Options>("lesson-brief") catch e { return cli.report(e) }
+  options = cli.read<Options>("lesson-brief") catch e { return report_usage(e) }
   (source, course) = (
     Practice { api: practice_client(), student: options.student },
     Curriculum { api: curriculum_client() },

@@ -98,6 +98,23 @@ test "--days says what's recent" {
   })
 }
 
+test "any --evidence but 3 to 50 is refused with the range" {
+  value = each(" 2", " 51", " -3", " 3.5", " ten", " 99999999999999999999", " -x", "=", "")
+  scenarios.run(main, autostart: false, () => {
+    expect run_command("ann --evidence{value}") == CommandResult {
+      exit_code: 2,
+      stderr: "lesson-brief: --evidence must be a whole number from 3 to 50 (see --help)\n",
+    }
+  })
+}
+
+test "the help lists --evidence" {
+  scenarios.run(main, autostart: false, () => {
+    help = run_command("--help").stdout
+    expect help.contains("--evidence N") and help.contains("(3 to 50) (10 by default)")
+  })
+}
+
 test "a regrade can close a gap, or leave too little evidence for one" {
   (grade, verdict) =
     each((attempts.Grade.correct, "Looks solid: A"), (attempts.Grade.void, "A: 2 exercises"))
@@ -282,7 +299,7 @@ test "it gives up when the tutor's five minutes are over" {
 
 test "a missing setting is named" {
   scenarios.run(main, autostart: false, () => {
-    expect run_command("ann")
+    expect run_command(each("ann", "ann --evidence 3", "ann --days 7 --evidence 50"))
       == CommandResult { exit_code: 2, stderr: "lesson-brief: PRACTICE_URL isn't set\n" }
   })
 }

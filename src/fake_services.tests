@@ -11,7 +11,8 @@ pub data World {
   unknown: List<ExerciseId> = [],  // exercises that can't be looked up, even if a skill lists them
   attempts: List<Attempt> = [],    // newest first
   page_size: Size = 2,
-  list_lag: Duration = 0s,  // how long an attempt takes to reach the list of attempted exercises
+  list_lag: Duration = 0s,   // how long an attempt takes to reach the list of attempted exercises
+  broken_page: Int? = none,  // where a page of attempts starts that always fails
 }
 
 pub shared type Services { pub world: World = World {} }
@@ -20,6 +21,10 @@ pub fn Services.load(edit self, take world: World) { @world = world }
 
 pub Services is Peers {
   fn respond(edit self, request: PeerRequest) -> FakeResponse {
+    if request.route is [_, _, _, "attempts"] and page_start(request) == @world.broken_page {
+      return FakeResponse { status: 500 }
+    }
+
     body = if request.peer == "practice" {
       @world.practice(request)
     } else {
@@ -58,8 +63,12 @@ fn World.curriculum(self, request: PeerRequest) -> Text? {
 
 const cursor_prefix = "a&b=+/ "  // This only survives the trip if it's escaped.
 
+fn page_start(request: PeerRequest) -> Int? {
+  (request.query.get("cursor") else "0").trim_prefix(cursor_prefix).to_int()
+}
+
 fn page<T: Json>(items: [T], size: Size, request: PeerRequest) -> Text? {
-  start = try (request.query.get("cursor") else "0").trim_prefix(cursor_prefix).to_int()
+  start = try page_start(request)
   next = if start + size < items.size {
     json.quote("{cursor_prefix}{start + size}")
   } else {

@@ -8,6 +8,7 @@ import ./attempts { Attempt, Regrade }
 import ./fake_services { Services, World }
 import ./model
 import ./samples { days, exercise_on, marked, now, skill_of, tried }
+import ./skills { Skill, SkillId }
 import ./worlds
 
 with scenarios
@@ -158,6 +159,145 @@ test "a token goes to its own service and nowhere else" {
       expect call.contains("placeholder-token") == call.contains("/students/")
     }
   })
+}
+
+// ## The second look
+
+// Its exercises are numbered after the first letter of its name.
+fn topic(name: Str, count: Size, prerequisites: [SkillId]) -> Skill {
+  id = name.lower_ascii()
+  exercises = List.filled_by(count, at => exercise_on("{id.first_bytes(1)}{at + 1}", [id]))
+  Skill { id, name, prerequisites, exercises }
+}
+
+// Each exercise was tried a day before the one numbered before it.
+fn daily(letter: Str, marks: Str, first_days_ago: Int) -> List<Attempt> {
+  var tries = marked(letter, marks)
+  for at in 0..tries.size { tries[at].at = now() - days(first_days_ago + at) }
+  tries
+}
+
+fn calculus(factoring: List<Attempt>, later: List<Attempt> = daily("l", "xxx", 1)) -> World {
+  World {
+    skills: [
+      topic("Factoring", 15, []),
+      topic("Limits", 6, ["factoring"]),
+      topic("Continuity", 6, ["limits"]),
+    ],
+    attempts: (factoring + later).sorted_by(attempt => now() - attempt.at),
+    page_size: 1,
+  }
+}
+
+const two_old_slips = "xx++++++++xx"
+
+data Run { brief: Text, pages: Int }
+
+// Runs at page sizes 50 and 1, which have to give the same brief. It counts the pages of size 1.
+fn run_on(world: World, arguments: Str = "ann") -> Run {
+  var run = Run { brief: "", pages: 0 }
+  with_world(World { ..world, page_size: 50 }, () => {
+    run.brief = run_command(arguments).stdout
+    Peers.load(world)
+    calls = checkpoint()
+    expect run_command(arguments) == CommandResult { stdout: run.brief }
+    run.pages = calls.outgoing_calls("GET /students/ann/attempts").size
+  })
+
+  run
+}
+
+test "a second look clears an old skill, and the gap is the one that's built on it" {
+  (arguments, score, pages) = each(("ann", "80% on 10", 14), ("ann --evidence 5", "60% on 5", 9))
+  run = run_on(calculus(daily("f", two_old_slips, 20)), arguments)
+  expect run.brief.contains("Likely gap 1: Limits\n") and run.brief.count("Likely gap") == 1
+  expect not run.brief.contains("Last practiced") and not run.brief.contains("Looks solid")
+  expect run.brief.ends_with("\n\nCleared by a second look: Factoring ({score} exercises)\n")
+  expect run.pages == pages
+}
+
+test "a skill that stays weak is reported on the larger evidence" {
+  expect run_on(calculus(daily("f", two_old_slips, 20)), "ann --evidence 4").brief == """
+    Lesson brief for ann
+    Since 2027-02-15: 3 exercises (3 missed, 0 hinted, 0 unaided).
+
+    Likely gap 1: Factoring
+      Scored 50% on 4 exercises since 2027-02-06 (2 missed, 0 hinted, 2 unaided).
+      Last practiced on 2027-02-09, so check it before you teach it.
+      Could explain 3 recent mistakes.
+      Also weak, and built on it: Limits
+      Example mistakes:
+        [f1] Solve f1
+          answered "wrong answer" on 2027-02-09
+        [f2] Solve f2
+          answered "wrong answer" on 2027-02-08
+      Mistakes in later skills:
+        [l1] Solve l1
+          answered "wrong answer" on 2027-02-28
+        [l2] Solve l2
+          answered "wrong answer" on 2027-02-27
+      Check with [f13] Solve f13
+      Check with [f14] Solve f14
+      Check with [f15] Solve f15
+      If it checks out, try next: Limits (0% on 3 exercises)
+        Check with [l4] Solve l4
+
+    """
+}
+
+test "a page that fails stops the brief only if a second look needs it" {
+  world = calculus(daily("f", two_old_slips, 20))
+  broken_page = world.attempts.find_where(attempt => attempt.exercise == "f8")
+  with_world(World { ..world, broken_page }, () => {
+    expect_refusal("ann", "can't get the attempts of ann")
+    calls = checkpoint()
+    expect run_command("ann --evidence 3").stdout
+      .contains("Likely gap 1: Factoring\n  Scored 33% on 3 exercises")
+    expect calls.outgoing_calls("GET /students/ann/attempts").size == 7
+  })
+}
+
+fn two_recent(marks: Str) -> World {
+  calculus(daily("f", marks, 4) + copy daily("f", two_old_slips, 20)[2..])
+}
+
+test "older work doesn't clear a skill whose two recent exercises were both missed" {
+  run = run_on(two_recent("xx"))
+  expect run.brief.contains("Likely gap 1: Factoring\n  Scored 33% on 3 exercises")
+  expect not run.brief.contains("Last practiced") and run.pages == 7
+}
+
+test "it does if one of them was right after a hint, and the other is then unexplained" {
+  printed = run_on(two_recent("xh")).brief
+  expect printed.contains("Likely gap 1: Limits\n") and printed.count("Likely gap") == 1
+  expect printed.contains("by a gap: 1 recent mistake\n  Example mistakes:\n    [f1] Solve f1\n")
+  expect printed.ends_with("Cleared by a second look: Factoring (85% on 10 exercises)\n")
+}
+
+test "a solid skill gets no second look, however bad its older work is" {
+  run = run_on(calculus(daily("f", "++xxxxxxxxxx", 20)))
+  expect run.brief.ends_with("Looks solid: Factoring\n") and not run.brief.contains("Cleared")
+  expect run.pages == 7
+}
+
+test "two old misses leave a skill untested" {
+  expect run_on(calculus(daily("f", "xx", 20))).brief
+    .contains("Untested (fewer than 3 graded exercises):\n  Factoring: 2 exercises")
+}
+
+test "a second look makes do with all that there is" {
+  expect run_on(calculus(daily("f", "xx+++xx", 20))).brief.contains(
+    "Likely gap 1: Factoring\n"
+      + "  Scored 42% on 7 exercises since 2027-02-03 (4 missed, 0 hinted, 3 unaided).\n"
+  )
+}
+
+test "the skill to try next is the earliest, and not the first that's named" {
+  later = daily("c", "xxx", 1) + daily("l", "xxx", 15)
+  printed = run_on(calculus(daily("f", "xxx", 20), later)).brief
+  expect printed.contains("Likely gap 1: Factoring\n")
+  expect printed.contains("Also weak, and built on it: Continuity, Limits\n")
+  expect printed.contains("If it checks out, try next: Limits (0% on 3 exercises)\n")
 }
 
 // ## Against the model

@@ -302,11 +302,13 @@ test "the skill to try next is the earliest, and not the first that's named" {
 
 // ## Against the model
 
-fn expect_models_brief(world: World) {
+fn expect_models_brief(world: World, evidence: LookSize = 10) {
   with_world(world, () => {
     calls = checkpoint()
-    expect run_command("ann") == CommandResult { stdout: model.expected_brief(world) }
-    expect calls.outgoing_calls("GET /students/ann/attempts").size == model.expected_pages(world)
+    expect run_command("ann --evidence {evidence}")
+      == CommandResult { stdout: model.expected_brief(world, evidence) }
+    expect calls.outgoing_calls("GET /students/ann/attempts").size
+      == model.expected_pages(world, evidence)
   })
 }
 
@@ -352,9 +354,33 @@ test "in a wide world from any seed, the brief is the model's" (seed: u32) {
   expect_models_brief(worlds.wide_world(seed))
 }
 
+test "where most work is old, the brief is the model's for any --evidence" (
+  seed: u32,
+  evidence: LookSize,
+) {
+  set_time_limit(120s)
+  expect_models_brief(worlds.stale_world(seed), evidence)
+}
+
+test "and so it is for the sizes at which a second look stops short of a skill's oldest work" {
+  set_time_limit(120s)
+  expect_models_brief(worlds.stale_world(u32(each(0..seed_count))), each(3, 4, 10))
+}
+
+test "in those worlds, a full second look clears some skills and leaves others weak" {
+  set_time_limit(120s)
+  briefs = List.filled_by(seed_count, seed => model.expected_brief(worlds.stale_world(u32(seed))))
+  lines = briefs.flat_map(text => text.lines())
+  for part in ["Cleared by a second look", "Scored", "If it checks out"] {
+    expect lines.count(line => line.contains(part) and line.contains("on 10 exercises")) >= 3
+  }
+}
+
 test "the brief is the same if the attempted list lags behind all of the recent work" {
   set_time_limit(120s)
-  world = World { ..worlds.wide_world(u32(each(0..seed_count))), list_lag: days(14) - 1s }
+  seed = u32(each(0..seed_count))
+  drawn = if each(true, false) { worlds.wide_world(seed) } else { worlds.stale_world(seed) }
+  world = World { ..drawn, list_lag: days(14) - 1s }
   with_world(world, () => {
     expect run_command("ann") == CommandResult { stdout: model.expected_brief(world) }
   })

@@ -2,7 +2,7 @@
 import random { Rng }
 import ./attempts { Attempt, Grade, Regrade }
 import ./fake_services { World }
-import ./samples { exercise_on, now, tried }
+import ./samples { days, exercise_on, now, tried }
 import ./skills { Exercise, Skill, SkillId }
 
 // ## Small worlds
@@ -75,7 +75,7 @@ fn chance(edit rng: Rng, percent: Int) -> Bool { rng.below(100) < percent }
 pub fn wide_world(seed: u32) -> World {
   var rng = random.new(seed)
   ids = List.filled_by(one_of(edit rng, [5, 12, 16]), at => SkillId("s{at}"))
-  exercises = random_exercises(edit rng, ids)
+  exercises = random_exercises(edit rng, ids, per_skill: 5)
   unknown = one_of(edit rng, [0, 5, 25])
   World {
     skills: random_skills(edit rng, ids, exercises),
@@ -86,9 +86,27 @@ pub fn wide_world(seed: u32) -> World {
   }
 }
 
-fn random_exercises(edit rng: Rng, ids: [SkillId]) -> List<Exercise> {
-  List.filled_by(ids.size * 5, at => {
-    var needed: List<SkillId> = [ids[at / 5]]
+// Here each skill has more exercises than a second look takes by default, and few are recent.
+pub fn stale_world(seed: u32) -> World {
+  var rng = random.new(seed)
+  ids = List.filled_by(4, at => SkillId("s{at}"))
+  exercises = random_exercises(edit rng, ids, per_skill: 14)
+  ages = Map.of(exercises, exercise => (exercise.id, days(one_of(edit rng, [0, 15, 16, 20, 40]))))
+  tries = random_attempts(edit rng, exercises)
+    .map(attempt => Attempt { ..attempt, at: attempt.at - ages[attempt.exercise] })
+
+  World {
+    skills: random_skills(edit rng, ids, exercises),
+    unlisted: exercises,
+    unknown: exercises.filter(_ => chance(edit rng, 5)).map(exercise => exercise.id),
+    attempts: tries.sorted_by(attempt => now() - attempt.at),
+    page_size: one_of(edit rng, [1, 3, 10, 1000]),
+  }
+}
+
+fn random_exercises(edit rng: Rng, ids: [SkillId], per_skill: Size) -> List<Exercise> {
+  List.filled_by(ids.size * per_skill, at => {
+    var needed: List<SkillId> = [ids[at / per_skill]]
     while chance(edit rng, 15) { needed.push(one_of(edit rng, ids)) }
     exercise_on("e{at}", needed)
   })

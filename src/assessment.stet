@@ -31,10 +31,16 @@ spec fn standing_on(evidence: [Evidence]) -> Standing {
 
 // The pieces in one look at a skill: all of its recent ones, and older ones to make up `enough`.
 spec fn counted(skill: Skill, newest_first: [Evidence], since: Moment, enough: Int) -> [Evidence] {
+  claim result.filter(piece => piece.last_tried >= since) == recent_work(skill, newest_first, since)
+
   oldest = newest_first.last() else return []
   newer = counted(skill, newest_first[..newest_first.size - 1], since, enough)
   is_needed = oldest.last_tried >= since or newer.size < enough
   if skill.lists(oldest.exercise) and is_needed { newer + [oldest] } else { newer }
+}
+
+spec fn recent_work(skill: Skill, pieces: [Evidence], since: Moment) -> [Evidence] {
+  pieces.filter(piece => skill.lists(piece.exercise) and piece.last_tried >= since)
 }
 
 spec fn first_look(skill: Skill, past: History, since: Moment) -> [Evidence] {
@@ -161,9 +167,32 @@ pub fn assess(skill: Skill, past: History, since: Moment, look_size: LookSize) -
     past.evidence.get(id) == piece and skill.exercises.any(exercise => exercise.id == id)
   }
 
+  // A second look can clear a skill, but never makes one weak or untested.
+  spec at_first = standing_on(first_look(skill, past, since))
+  claim result.standing == at_first or (at_first == :weak and result.standing == :cleared)
+
+  // It only adds work, and adds none if it's no larger than the first.
+  claim first_look(skill, past, since).is_prefix_of(result.evidence.values())
+  claim if look_size == 3 {
+    result.evidence.values() == first_look(skill, past, since) and result.standing == at_first
+  }
+
+  // Older work never clears a skill whose only two recent exercises were both missed.
+  spec recent = recent_work(skill, past.evidence.values(), since)
+  claim if recent.size == 2 and every piece in recent { piece.outcome == :missed } {
+    result.standing is :weak | :untested
+  }
+
+  // No recent work is left out, and old work only ever makes up the number.
+  claim result.evidence.values().filter(piece => piece.last_tried >= since) == recent
+  claim every _, piece in result.evidence {
+    piece.last_tried >= since or (recent.size < 3 and result.evidence.size <= look_size)
+  }
+
   first = look(skill, past, since, min_exercises)
   if not first.calls_for_second_look(since) { return first }
 
+  proof larger_look_extends(skill, past.evidence.values(), since, look_size)
   second = look(skill, past, since, look_size)
   if second.standing == :solid { Assessment { ..second, standing: :cleared } } else { second }
 }
@@ -191,6 +220,15 @@ pub fn needs_older_attempts(
           .count(piece => skill.lists(piece.exercise) and piece.last_tried >= since)
         >= 3 {
     not result
+  }
+
+  // Once the first look is whole, a page is only asked for by a second look that's still short, or
+  // that ends in the middle of a sitting.
+  claim if result and is_whole_look(skill, past, since, 3, attempted) {
+    evidence = judged_on(skill, past, since, look_size)
+    gets_second_look(skill, past, since)
+      and (evidence.size < look_size
+        or any piece in evidence { not past.has_sittings_since(piece.last_tried) })
   }
 
   proof recent_work_comes_first(skill, past.evidence.values(), since)
@@ -266,8 +304,8 @@ pub proof fn settled_is_final(
   claim standing_of(skill, further, since, look_size) == standing_of(skill, past, since, look_size)
   claim is_settled(skill, further, since, look_size, attempted)
 
-  whole_up_to(skill, past, further, since, 3, attempted, further.evidence.size)
+  whole_look_is_final(skill, past, further, since, 3, attempted)
   if gets_second_look(skill, past, since) {
-    whole_up_to(skill, past, further, since, look_size, attempted, further.evidence.size)
+    whole_look_is_final(skill, past, further, since, look_size, attempted)
   }
 }

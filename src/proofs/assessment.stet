@@ -19,6 +19,38 @@ proof fn others_dont_count(
   }
 }
 
+proof fn larger_look_extends(skill: Skill, pieces: [Evidence], since: Moment, enough: Int) {
+  require history.is_newest_first(pieces), enough >= 3
+
+  spec first = counted(skill, pieces, since, 3)
+  spec second = counted(skill, pieces, since, enough)
+  claim first.is_prefix_of(second)
+  claim first.size == second.size
+    or (first.size >= 3 and any piece in pieces { piece.last_tried < since })
+
+  if pieces.size > 0 {
+    larger_look_extends(skill, pieces[..pieces.size - 1], since, enough)
+  }
+}
+
+proof fn whole_look_is_final(
+  skill: Skill,
+  past: History,
+  further: History,
+  since: Moment,
+  enough: Int,
+  attempted: Set<ExerciseId>,
+) {
+  require past.has_sittings_since(since), is_whole_look(skill, past, since, enough, attempted)
+  require further.continues(past), further.is_old_work_in(attempted, since)
+
+  claim counted(skill, further.evidence.values(), since, enough)
+    == counted(skill, past.evidence.values(), since, enough)
+  claim is_whole_look(skill, further, since, enough, attempted)
+
+  whole_up_to(skill, past, further, since, enough, attempted, further.evidence.size)
+}
+
 proof fn whole_up_to(
   skill: Skill,
   past: History,

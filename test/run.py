@@ -6,16 +6,21 @@ import subprocess
 import services
 
 
-def brief(**world):
-    command = [os.environ["PROGRAM"], "ann"]
+def brief(*options, **world):
+    command = [os.environ["PROGRAM"], "ann", *options]
     return services.run(command, check=True, stdout=subprocess.PIPE, encoding="utf-8", **world).stdout
 
 
-sample = brief()
+sample = brief("--evidence", "3")
 assert "Likely gap 1: Exponent laws\n  Scored 50% on 3 exercises" in sample, sample
 assert 'answered "(3/2)√(3x+1)"' in sample, sample
 assert "Check with [exp-5]" in sample and "[exp-4]" not in sample, sample
 assert sample.endswith("Looks solid: Power rule\n"), sample
+
+# A second look finds a fourth exercise, which clears the old skill.
+sample = brief()
+assert "Likely gap 1: Chain rule\n" in sample and "Likely gap 2" not in sample, sample
+assert "\nCleared by a second look: Exponent laws (62% on 4 exercises)\n" in sample, sample
 
 # A chain of 1,000 skills, and 100,000 mistakes in about a year. The work on the first skill is the
 # oldest, so every page has to be read.
@@ -30,3 +35,8 @@ attempts = [
 huge = brief(skills=skills, attempts=attempts, page_size=100)
 assert "Likely gap 1: Skill 0\n" in huge and "Likely gap 2" not in huge, huge
 assert "Check with [s0-51]" in huge and len(huge.splitlines()) < 30, huge
+
+# The largest second look, at nearly every one of those skills.
+huge = brief("--evidence", "50", skills=skills, attempts=attempts, page_size=100)
+assert "Likely gap 1: Skill 0\n  Scored 0% on 50 exercises" in huge, huge
+assert huge.endswith("try next: Skill 1 (0% on 50 exercises)\n    Check with [s1-51] Solve it\n"), huge

@@ -9,29 +9,40 @@ Build it, and try it on the sample student that test/services.py serves:
     stet build
     python3 test/services.py tmp/main ann
 
-The brief begins like this:
+It prints a brief like this:
 
     Lesson brief for ann
-    Since 2026-12-24: 6 exercises (2 missed, 1 hinted, 3 unaided).
+    Since 2026-12-25: 6 exercises (2 missed, 1 hinted, 3 unaided).
 
-    Likely gap 1: Exponent laws
-      Scored 50% on 3 exercises since 2026-11-26 (1 missed, 1 hinted, 1 unaided).
+    Likely gap 1: Chain rule
+      Scored 33% on 3 exercises since 2027-01-05 (2 missed, 0 hinted, 1 unaided).
       Could explain 2 recent mistakes.
-      Also weak, and built on it: Chain rule
       Example mistakes:
-        [exp-1] Write 1/x³ as a power
-          answered "x^(1/3)" on 2026-11-28
-      Mistakes in later skills:
         [chain-1] d/dx √(3x+1)
-          answered "(3/2)√(3x+1)" on 2027-01-06 (2 tries in that sitting)
+          answered "(3/2)√(3x+1)" on 2027-01-07 (2 tries in that sitting)
         [chain-2] d/dx 1/(x²+1)
-          answered "1/(2x)" on 2027-01-05
-      Check with [exp-5] Write 1/√x as a power
-      Check with [exp-6] Simplify x⁻²·x⁵
+          answered "1/(2x)" on 2027-01-06
+      No unseen exercise is left to check it with.
 
-For your own services, set `PRACTICE_URL` and `CURRICULUM_URL`, and run `tmp/main STUDENT [--days N]`.
-If they need bearer tokens, set `PRACTICE_TOKEN` and `CURRICULUM_TOKEN`. It exits with 0 after a
-brief, 1 if a service failed, 2 for a wrong option or setting, and 3 if the brief couldn't be written.
+    Untested (fewer than 3 graded exercises):
+      Composing functions: 0 exercises, needed in 2 recent mistakes
+        Check with [compose-1] Write sin(x²) as f(g(x))
+
+    Cleared by a second look: Exponent laws (62% on 4 exercises)
+
+    Looks solid: Power rule
+
+Add `--evidence 3`, and Exponent laws is the gap. The brief then says when it was last practiced, and
+names Chain rule as the skill to try next if it checks out.
+
+For your own services, set `PRACTICE_URL` and `CURRICULUM_URL`, and run
+`tmp/main STUDENT [--days N] [--evidence N]`. If they need bearer tokens, set `PRACTICE_TOKEN` and
+`CURRICULUM_TOKEN`. It exits with 0 after a brief, 1 if a service failed, 2 for a wrong option or
+setting, and 3 if the brief couldn't be written.
+
+If the curriculum knows none of the recent exercises, the brief has "0 exercises" and names them as
+left out, and the exit code is still 0. **A wrong curriculum address looks like that** when its server
+answers 404, so check `CURRICULUM_URL` if you see it.
 
 ## How it judges
 - **Each exercise is one piece of evidence:** the worst try in its last sitting, which is the 12 hours
@@ -42,8 +53,13 @@ brief, 1 if a service failed, 2 for a wrong option or setting, and 3 if the brie
 - **A skill is judged** on all of its recent exercises. If there are fewer than 3, the command pages
   back for older ones to make up the number. With fewer than 3 in all it's untested. Otherwise it's
   weak below 60%.
+- **A weak skill gets a second look** if it has fewer than 3 recent exercises, unless it has two and
+  both were missed. Its newest older exercises then make up `--evidence` (3 to 50, and 10 by default),
+  or as many as there are. Below 60% it stays weak, and is reported on that evidence. Otherwise it's
+  cleared, and counts as solid.
 - **A likely gap** is a weak skill that a recent mistake needs, directly or through prerequisites,
-  and that has no weak skill before it.
+  and that has no weak skill before it. If it's judged on no recent exercise, the brief says when it
+  was last practiced. If weak skills are built on it, the earliest of them is named to try next.
 
 ## What the services have to offer
 | Service | GET | Answer |
@@ -60,6 +76,16 @@ those shown before the answer, and `regrades` may be left out:
     {"exercise": "exp-1", "at": "2027-01-05T16:20:00Z", "answer": "x^-3", "grade": "wrong", "hints": 0,
      "regrades": [{"at": "2027-01-06T08:00:00Z", "grade": "correct"}]}
 
+The command relies on two of these lists, and can't tell if they're wrong:
+- **The attempted list** is trusted to be full, though it may lag behind the recent work. If it omits
+  an old exercise, that exercise may be suggested, and paging may stop before it's found. A weak skill
+  can then be called untested, a second look can go by too little, and the brief can depend on the
+  page size.
+- **A skill's list of exercises** decides its older work and its suggestions, since only recent
+  exercises are looked up. So old work on an exercise that it doesn't list is missed, and one that
+  it lists may be suggested though it can't be looked up. If it lists a recent exercise that doesn't
+  name the skill, a mistake there can count against a gap that isn't said to explain it.
+
 ## What's proved, and what's only tested
 The proofs cover whatever has been read from the services, and end at the diagnosis. Reading the
 services' JSON and writing the brief's text are only tested.
@@ -70,12 +96,17 @@ services' JSON and writing the brief's text are only tested.
   it's the latest graded try, or the worst so far in that sitting, with its own answer and date.
 - A right answer earns less after a hint in its sitting, even one on a voided try.
 - A skill is judged on all of the recent work on its exercises, and on its newest older work only to
-  make up 3. It's untested exactly when that's fewer than 3, and otherwise weak exactly below 60%.
+  make up 3, or the size of a second look. It's untested exactly when that's fewer than 3, and
+  otherwise weak exactly below 60%.
+- A skill gets a second look exactly as described above, and is cleared exactly if it passes. That
+  never makes a skill weak or untested, and a size of 3 changes no verdict or evidence.
+- A skill whose only two recent exercises were both missed is weak or untested, whatever came before.
 - A recent exercise that's named as left out counts for no skill. Any other counts for each judged
   skill that it names.
 
 Only tested: that each attempt on a page is read, the count of tries, where the recent period begins,
-and that a skill's list of exercises is otherwise just as the curriculum sent it.
+that `--evidence` sets the size of a second look, and that a skill's list of exercises is otherwise
+just as the curriculum sent it.
 
 **Paging.** These are proved:
 - Paging stops before the last page only when no older attempts could change the recent work, or the
@@ -83,14 +114,16 @@ and that a skill's list of exercises is otherwise just as the curriculum sent it
   list has every exercise whose graded attempts are all older than the recent period. Nothing checks
   that. The list may lag behind the recent work.
 - Paging back for the skills fetches a page only when one of them asks for it. A skill with 3 recent
-  exercises never does.
+  exercises never does. Once its first look is complete, a skill asks only if it gets a second look,
+  and that's short of exercises or may have a sitting cut short.
 
 Only tested: telling which page is the last, that no other page of attempts is fetched needlessly,
 and that the brief's text is the same at any page size.
 
 **Gaps.** These are proved:
 - The gaps are exactly the weak skills that lie behind a recent mistake and have no weak skill before
-  them. Each other skill behind a mistake is found to be weak, untested or solid, by its evidence.
+  them. Each other skill behind a mistake is found to be weak, untested, cleared or solid, by
+  its evidence.
 - Every skill behind a recent mistake is fetched, however long the chain of prerequisites.
 - A recent mistake is unexplained exactly when no weak skill lies behind it, and there's no gap only
   if that's so of every one. That holds even if prerequisites form a cycle.
@@ -98,7 +131,8 @@ and that the brief's text is the same at any page size.
   to check a skill is on it. The search for them falls short only if the skill has no more unseen ones.
 
 Only tested: how many mistakes a skill could explain, the ranking, the example mistakes, which gap a
-later weak skill is shown under, and that the unseen exercises which were found reach the brief.
+later weak skill is shown under, which one to try next, the "Last practiced" date, and that the unseen
+exercises which were found reach the brief.
 
 **Failures.** It's proved that no brief is written after a failure to get a page, an exercise or a
 skill. Which answers count as failures, the retries, the time limit and the error messages are only
@@ -108,6 +142,7 @@ curriculum answers about the id that it was asked for, is checked on every run.
 **The tests** compare the whole brief, and the number of pages of attempts that were fetched, with
 those of a plain model, which sees the full history at once. Their generated worlds have up to 16
 skills, page sizes from 1 to 1,000, voided and regraded tries, cycles, and exercises that are unlisted
-or unknown. A test checks that they reach each part of the brief, and overflow each list. Other tests
-check each example against the service's records, send very long texts, simulate network faults, and
-run the built program on 100,000 attempts.
+or unknown. Those of mostly old work are run with `--evidence` from 3 to 50. A test checks that the
+worlds reach each part of the brief, and overflow each list but the cleared one, which has a test of
+its own. Other tests check each example against the service's records, send very long texts, simulate
+network faults, and run the built program on 100,000 attempts.

@@ -1,7 +1,13 @@
 # Notes
 
 ## Open questions
-None.
+- Should a hint from just before the `--from` day be forgotten too? A student who takes a hint at 23:50
+  and is right at 00:10 would then get full credit, against rule 4. For now the rule wins, and that
+  answer counts as hinted.
+- How far can the attempted list lag? An exercise from just before a recent `--from` day may not be on
+  it yet, and suggesting that would break rules 3 and 8. For now the set-aside attempts of the last 14
+  days (or `--days`, if that's fewer) are read to rule such exercises out. If the list never lags,
+  those pages can be spared.
 
 ## Rules that must always hold
 1. However often my student tries one exercise, it's one piece of evidence.
@@ -18,6 +24,10 @@ None.
 11. Older work never clears a skill whose only two recent exercises were both missed.
 12. No page of attempts is fetched for a second look unless a skill gets one and still needs more
     evidence.
+13. An exercise with no graded try on or after the `--from` day never counts for or against a skill,
+    even in a second look.
+14. Without `--from`, nothing is set aside, and the option has no effect on the brief or on the pages
+    that are fetched.
 
 ## Other rules
 - The services' forms are those in README.md. So are the numbers: recent is 14 days, a skill needs 3
@@ -26,9 +36,20 @@ None.
   nothing, but coming back another day and solving it does.
 - A mistake on an exercise with several skills counts against each of them.
 - A void touches just its own try, so an earlier graded try still counts. Looking for one can mean
-  reading the whole history, if the skill or its second look has too little other evidence. The voided
-  try's hints still discount a later answer in that sitting.
-- The service's attempted list is trusted for old work, and rules 3 and 8 rest on it.
+  reading the whole history, or back to the `--from` day, if the skill or its second look has too
+  little other evidence. The voided try's hints still discount a later answer in that sitting.
+- `--from DATE` sets aside the attempts that were made before 00:00 UTC on that day, whenever they were
+  regraded. Such a try is like a voided one: it isn't evidence and isn't counted among a sitting's
+  tries, but its exercise was attempted, and its hints discount a later answer in that sitting.
+- DATE is a real day, written as YYYY-MM-DD, and may be in the future. Anything else exits with 2 and
+  gives that form.
+- With `--from`, the brief's third line is "Work before DATE is set aside." If that day begins later
+  than the recent period would, the period begins with it, and the brief doesn't say to raise `--days`.
+- The search for evidence ends at the first attempt that's set aside. Paging goes past it only for the
+  hints in an unaided answer's sitting, and for the work that the attempted list may lag behind. The
+  latter is read only if a skill behind a mistake has an exercise that isn't on that list.
+- The service's attempted list is trusted for old work, and rules 3 and 8 rest on it. Work that's set
+  aside is old after 14 days, or `--days` if that's fewer.
 - A skill's list of exercises decides its older work and its suggestions.
 - If the curriculum knows none of the recent exercises, the brief has "0 exercises" and names them as
   left out, and the exit code is 0.

@@ -24,8 +24,9 @@ spec fn Evidence.is_from(self, attempt: Attempt) -> Bool {
 }
 
 pub type History {
+  pub readonly fresh_start: Moment?,  // the attempts before this are set aside
   pub readonly evidence: Map<ExerciseId, Evidence> = Map(),
-  pub readonly seen: Set<ExerciseId> = Set(),  // includes voided exercises
+  pub readonly seen: Set<ExerciseId> = Set(),  // includes voided and set-aside exercises
   read_back_to: Moment? = none,
 }
   claim every id, piece in @evidence { piece.exercise == id and @seen.has(id) }
@@ -40,7 +41,14 @@ pub spec fn is_newest_first(pieces: [Evidence]) -> Bool {
 
 pub data OutOfOrder {}
 
-pub fn History.new() -> History { History {} }
+pub fn History.new(fresh_start: Moment? = none) -> History { History { fresh_start } }
+
+fn History.sets_aside(self, time: Moment) -> Bool { @fresh_start is some(start) and time < start }
+
+// A try that's set aside has no outcome, just like a voided one.
+fn History.outcome_of(self, attempt: Attempt) -> Outcome? {
+  if @sets_aside(attempt.at) { none } else { attempt.outcome() }
+}
 
 // Attempts have to be added newest first.
 pub fn History.add(edit self, attempt: Attempt) {
@@ -49,13 +57,13 @@ pub fn History.add(edit self, attempt: Attempt) {
 
   // Only the first graded try at an exercise adds a piece of evidence.
   claim if succeeds {
-    is_new = attempt.outcome() is not none and not (old @evidence).has(attempt.exercise)
+    is_new = @outcome_of(attempt) is not none and not (old @evidence).has(attempt.exercise)
     @evidence.size == old @evidence.size + if is_new { 1 } else { 0 }
   }
 
   // A graded try stands for its exercise if it's the latest, or the worst so far of the last
   // sitting.
-  claim if succeeds and attempt.outcome() is some(outcome) {
+  claim if succeeds and @outcome_of(attempt) is some(outcome) {
     @evidence.get(attempt.exercise) is some(piece) and match (old @evidence).get(attempt.exercise) {
       none => piece.is_from(attempt) and piece.last_tried == attempt.at
       some(was) => if attempt.at >= was.last_tried - 12h and outcome.credit <= was.outcome.credit {
@@ -66,9 +74,9 @@ pub fn History.add(edit self, attempt: Attempt) {
     }
   }
 
-  // A voided try does no more than add its hints, and no try affects another exercise.
+  // A voided or set-aside try does no more than add its hints, and no try affects another exercise.
   claim every id, was in old @evidence {
-    if id != attempt.exercise or attempt.outcome() is none {
+    if id != attempt.exercise or @outcome_of(attempt) is none {
       is_helped = id == attempt.exercise
         and attempt.hints > 0
         and attempt.at >= was.last_tried - 12h
@@ -96,8 +104,8 @@ pub fn History.add(edit self, attempt: Attempt) {
   @seen.add(attempt.exercise)
 
   Attempt { exercise, at, answer, hints, .. } = attempt
-  outcome = attempt.outcome() else {
-    // A voided try isn't evidence, but its hints still helped with the answers that came after it.
+  outcome = @outcome_of(attempt) else {
+    // This try isn't evidence, but its hints still helped with the answers that came after it.
     edit later = @evidence.get(exercise) else return
     if hints > 0 and later.reaches_back_to(at) and later.outcome == :unaided {
       later.outcome = :hinted

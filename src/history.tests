@@ -59,3 +59,30 @@ test "recent work includes the very start of the period, and dates in the future
   ])
   expect past.recent(now() - days(14)).map(piece => piece.exercise) == ["future", "edge"]
 }
+
+// ## A fresh start
+
+fn fresh_since_yesterday(tries: [Attempt]) -> History { history_of(tries, now() - 24h) }
+
+test "a try from before a fresh start was seen, but isn't evidence, whenever it was regraded" {
+  regrades: List<attempts.Regrade> = [attempts.Regrade { at: now(), grade: :correct }]
+  earlier = tried("earlier", 24h + 1us, :wrong)
+  past = fresh_since_yesterday([
+    tried("edge", 24h, :wrong),
+    each(earlier, Attempt { ..earlier, regrades }),
+  ])
+  expect past.evidence.keys() == ["edge"] and past.seen.has("earlier")
+}
+
+test "a miss from before a fresh start is no part of the sitting that follows it" {
+  later = tried("a", 23h, each(attempts.Grade.correct, attempts.Grade.wrong))
+  expect fresh_since_yesterday([later, tried("a", 25h, :wrong)]).evidence
+    == history_of([later]).evidence
+}
+
+test "a fresh start doesn't wash out a hint, for the answers after it in that sitting" {
+  (ago, outcome) = each((25h, Outcome.hinted), (35h, Outcome.hinted), (35h + 1s, Outcome.unaided))
+  helped = tried("a", ago, each(attempts.Grade.all), hints: 1)
+  piece = fresh_since_yesterday([tried("a", 23h, :correct), helped]).evidence["a"]
+  expect piece.outcome == outcome and piece.tries == 1
+}

@@ -13,8 +13,8 @@ pub fn tried(exercise: Str, ago: Duration, grade: Grade, hints: Size = 0) -> Att
   Attempt { exercise, at: now() - ago, answer: "{grade} answer", grade, hints }
 }
 
-pub fn history_of(newest_first: [Attempt]) -> History {
-  var past = History()
+pub fn history_of(newest_first: [Attempt], fresh_start: Moment? = none) -> History {
+  var past = History(fresh_start)
   for attempt in newest_first {
     past.add(attempt) catch _ { panic("the sample is out of order") }
   }

@@ -16,21 +16,28 @@ pub fn write(student: Str, known: Survey) -> Text {
 
   var lines: List<Text> = ["Lesson brief for {student}"]
   lines += summary(known)
-  if known.recent.any(work => work.is_mistake()) { lines += findings(diagnose(known), known.since) }
+  if known.recent.any(work => work.is_mistake()) {
+    lines += findings(diagnose(known), known.period.since)
+  }
 
   // A student's answer mustn't be able to forge a line, or control the tutor's terminal.
   lines.map(line => printf.replace_control_chars(line) + "\n").join("")
 }
 
 fn summary(known: Survey) -> List<Text> {
-  since = time.date(known.since)
+  since = time.date(known.period.since)
   var lines = List<Text>()
   if known.recent.is_empty() and known.unmapped.is_empty() {
-    lines.push("No graded attempts since {since}. To look further back, raise --days.")
+    advice = if known.period.is_shortened { "" } else { " To look further back, raise --days." }
+    lines.push("No graded attempts since {since}.{advice}")
   } else {
     count = known.recent.size.with_noun("exercise")
     outcomes = known.recent.map(work => work.evidence.outcome)
     lines.push("Since {since}: {count} ({tally(outcomes)}).")
+  }
+
+  if known.period.fresh_start is some(start) {
+    lines.push("Work before {time.date(start)} is set aside.")
   }
 
   if not known.unmapped.is_empty() {

@@ -3,25 +3,26 @@ import ./assessment { LookSize, is_settled, needs_older_attempts, settled_is_fin
 import ./attempts { ExerciseId }
 import ./curriculum { Curriculum }
 import ./history { Evidence }
+import ./period { Period }
 import ./practice { Feed, Practice }
 import ./skills { Exercise, Skill, SkillId }
 import ./survey { Survey, Work, covers_mistakes }
 
-pub fn gather(source: Practice, course: Curriculum, since: Moment, look_size: LookSize) -> Survey {
+pub fn gather(source: Practice, course: Curriculum, period: Period, look_size: LookSize) -> Survey {
   // Paging stops early only when older attempts can't change the recent work, or any skill's
   // evidence (see history.recent_work_is_final and assessment.settled_is_final).
   claim if succeeds and not result.has_last_page {
-    result.past.has_sittings_since(since)
-      and if result.past.is_old_work_in(result.attempted, since) {
+    result.past.has_sittings_since(period.since)
+      and if result.past.is_old_work_in(result.attempted, period.since) {
         every _, skill in result.skills {
-          is_settled(skill, result.past, since, look_size, result.attempted)
+          is_settled(skill, result.past, period.since, look_size, result.attempted)
         }
       }
   }
 
   // No recent work is lost or made up, and paging back leaves none of it out of date.
   claim if succeeds {
-    accounts_for(result.past.recent(since), result.recent, result.unmapped)
+    accounts_for(result.past.recent(period.since), result.recent, result.unmapped)
   }
 
   // An exercise that's said to be left out is in no skill, so no verdict can count it.
@@ -39,7 +40,7 @@ pub fn gather(source: Practice, course: Curriculum, since: Moment, look_size: Lo
   }
 
   claim if succeeds {
-    result.since == since and result.look_size == look_size and result.is_complete()
+    result.period == period and result.look_size == look_size and result.is_complete()
   }
 
   // The list of attempted exercises is just as the practice service gave it.
@@ -54,7 +55,8 @@ pub fn gather(source: Practice, course: Curriculum, since: Moment, look_size: Lo
       and Curriculum.skills never failed
   }
 
-  var feed = Feed()
+  since = period.since
+  var feed = Feed(period.fresh_start)
   feed.read_while(source, past => not past.has_sittings_since(since))
 
   (recent, unmapped) = look_up(course, feed.past.recent(since))
@@ -66,7 +68,7 @@ pub fn gather(source: Practice, course: Curriculum, since: Moment, look_size: Lo
   page_back(edit feed, source, suspects, since, look_size, attempted)
 
   Survey {
-    since,
+    period,
     look_size,
     has_last_page: proof_only(feed.is_finished()),
     past: feed.past,

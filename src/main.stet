@@ -1,4 +1,4 @@
-// lesson-brief STUDENT [--days N] [--evidence N]
+// lesson-brief STUDENT [--days N] [--evidence N] [--from DATE]
 //
 // PRACTICE_URL and CURRICULUM_URL say where the two services are. PRACTICE_TOKEN and
 // CURRICULUM_TOKEN are their bearer tokens, if they need any.
@@ -8,11 +8,13 @@ import io
 import settings
 import system
 import tasks
+import time
 import web
 import ./assessment { LookSize }
 import ./brief
 import ./curriculum { Curriculum }
 import ./gather { gather }
+import ./period { Period }
 import ./practice { Practice }
 import ./service { ServiceFailure }
 import ./survey { Survey }
@@ -25,17 +27,24 @@ data Options {
   student: Student,         // the student's id in the practice service
   days: Days = 14,          // how many days count as recent
   evidence: LookSize = 10,  // how many exercises a second look at a weak skill uses
+  from: time.Date?,         // set aside the work before this day, given as YYYY-MM-DD
 }
 
-Options is cli.Cli { student as "STUDENT" }
+Options is cli.Cli { student as "STUDENT", from as "--from DATE" }
 
 type Student = Text where not it.is_empty(), "can't be empty"
 type Days = Int where 1 <= it <= 36_500  // A century keeps the period's start a printable date.
 
-// By itself, cli only gives the range for a value that it can read as a number.
+// By itself, cli only gives the range for a value that it can read as a number, and never gives a
+// date's form.
 fn report_usage(e: cli.Error) -> u8 {
-  if "{e.name}" != "--evidence" { return cli.report(e) }
-  cli.report(cli.invalid("lesson-brief", "--evidence must be a whole number from 3 to 50"))
+  message: LogLine = match "{e.name}" {
+    "--evidence" => "--evidence must be a whole number from 3 to 50"
+    "--from" => "--from must be a real day, written as YYYY-MM-DD"
+    else => return cli.report(e)
+  }
+
+  cli.report(cli.invalid("lesson-brief", message))
 }
 
 fn practice_client() -> web.Client {
@@ -63,10 +72,10 @@ fn curriculum_client() -> web.Client {
 fn gather_in_time(
   source: Practice,
   course: Curriculum,
-  since: Moment,
+  period: Period,
   look_size: LookSize,
 ) -> Survey {
-  tasks.limit_waits(1m * max_minutes, () => gather(source, course, since, look_size) catch e {
+  tasks.limit_waits(1m * max_minutes, () => gather(source, course, period, look_size) catch e {
     if not tasks.is_canceled() { fail e }
     fail ServiceFailure { message: "gave up after {max_minutes} minutes: {e.message}" }
   })
@@ -84,12 +93,8 @@ fn main() -> u8 {
     return io.report(2, "lesson-brief: {e}")
   }
 
-  known = gather_in_time(
-    source,
-    course,
-    Clock.now() - 24h * options.days,
-    options.evidence,
-  ) catch e {
+  period = Period(Clock.now(), 24h * options.days, options.from?.start_of_day())
+  known = gather_in_time(source, course, period, options.evidence) catch e {
     return io.report(1, "lesson-brief: {system.unquoted_line(e.message)}")
   }
 

@@ -300,6 +300,135 @@ test "the skill to try next is the earliest, and not the first that's named" {
   expect printed.contains("If it checks out, try next: Limits (0% on 3 exercises)\n")
 }
 
+// ## A fresh start
+
+test "any --from but a real day is refused with the form" {
+  value = each(
+    " 2026-02-29",
+    " 2026-09-01T08:00:00Z",
+    " 2026-9-1",
+    " 20260901",
+    " 12026-09-01",
+    " today",
+    " -x",
+    "=",
+    "",
+  )
+  scenarios.run(main, autostart: false, () => {
+    expect run_command("ann --from{value}") == CommandResult {
+      exit_code: 2,
+      stderr: "lesson-brief: --from must be a real day, written as YYYY-MM-DD (see --help)\n",
+    }
+  })
+}
+
+test "--from is in the help, and takes a leap day along with the other options" {
+  scenarios.run(main, autostart: false, () => {
+    expect run_command("--help").stdout.contains("--from DATE")
+    expect run_command("ann --from 2024-02-29 --days 7 --evidence 5")
+      == CommandResult { exit_code: 2, stderr: "lesson-brief: PRACTICE_URL isn't set\n" }
+  })
+}
+
+// This student missed six exercises in Factoring last year, and has solved one this term.
+fn retaking(more: List<Attempt> = []) -> World {
+  last_year = List.filled_by(6, at => tried("f{10 + at}", days(300 + at), :wrong))
+  limits = List.filled_by(3, at => tried("l{4 + at}", days(1 + at), :wrong))
+  calculus([tried("f4", days(20), :correct)] + last_year + more, limits)
+}
+
+const this_term = "ann --from 2027-01-30"  // That's 30 days ago.
+
+test "last year's misses make a gap unless they're set aside, even if one was regraded since" {
+  var world = retaking()
+  expect run_on(world).brief.contains("Likely gap 1: Factoring\n  Scored 14% on 7 exercises")
+
+  if each(false, true) {
+    edit f10 = world.attempts.first_where(made => made.exercise == "f10") else panic("it was tried")
+    f10.regrades.push(Regrade { at: now() - days(1), grade: :correct })
+  }
+
+  expect run_on(world, this_term).brief == """
+    Lesson brief for ann
+    Since 2027-02-15: 3 exercises (3 missed, 0 hinted, 0 unaided).
+    Work before 2027-01-30 is set aside.
+
+    Likely gap 1: Limits
+      Scored 0% on 3 exercises since 2027-02-26 (3 missed, 0 hinted, 0 unaided).
+      Could explain 3 recent mistakes.
+      Example mistakes:
+        [l4] Solve l4
+          answered "wrong answer" on 2027-02-28
+        [l5] Solve l5
+          answered "wrong answer" on 2027-02-27
+      Check with [l1] Solve l1
+      Check with [l2] Solve l2
+      Check with [l3] Solve l3
+
+    Untested (fewer than 3 graded exercises):
+      Factoring: 1 exercise, needed in 3 recent mistakes
+        Check with [f1] Solve f1
+
+    """
+}
+
+test "a second look stops at the fresh start" {
+  world = retaking([
+    tried("f5", days(21), :wrong),
+    tried("f6", days(22), :wrong),
+    tried("f7", days(23), :correct),
+    tried("f8", days(24), :correct),
+  ])
+  expect run_on(world).brief.contains("Likely gap 1: Factoring\n  Scored 30% on 10 exercises")
+
+  printed = run_on(world, this_term).brief
+  expect printed.contains("Likely gap 1: Limits\n") and printed.count("Likely gap") == 1
+  expect printed.ends_with("\nCleared by a second look: Factoring (60% on 5 exercises)\n")
+}
+
+// How long ago this term's first day began.
+fn term_age() -> Duration { days(30) + 9h }
+
+test "the fresh start is at midnight, even in the middle of a sitting" {
+  world = retaking([
+    tried("f6", term_age() - 10m, :correct),
+    tried("f5", term_age(), :wrong),
+    tried("f6", term_age() + 10m, :wrong),
+  ])
+  expect run_on(world, this_term).brief.ends_with("\nLooks solid: Factoring\n")
+}
+
+test "the recent period begins no earlier than the fresh start" {
+  printed = run_on(retaking(), "ann --from 2027-02-27").brief
+  expect printed.lines()[1] == "Since 2027-02-27: 2 exercises (2 missed, 0 hinted, 0 unaided)."
+  expect printed.contains("No likely gap")
+  expect printed.contains("  Factoring: 0 exercises,")
+    and printed.contains("  Limits: 2 exercises,")
+}
+
+test "with no recent work, it says to raise --days only if that would look further back" {
+  expect run_on(retaking(), "ann --from 2999-01-01").brief == """
+    Lesson brief for ann
+    No graded attempts since 2999-01-01.
+    Work before 2999-01-01 is set aside.
+
+    """
+  expect run_on(retaking(), "ann --from 2027-02-28 --days 1").brief == """
+    Lesson brief for ann
+    No graded attempts since 2027-02-28. To look further back, raise --days.
+    Work before 2027-02-28 is set aside.
+
+    """
+}
+
+test "what's set aside is said before what's left out, and is never named as left out" {
+  world = World { ..retaking(), unknown: ["l4", "l6"] }
+  expect run_on(world, "ann --from 2027-02-27").brief.contains(
+    "unaided).\nWork before 2027-02-27 is set aside.\n"
+      + "Left out, because they aren't in the curriculum: l4\n"
+  )
+}
+
 // ## Against the model
 
 fn expect_models_brief(world: World, evidence: LookSize = 10) {

@@ -1,6 +1,7 @@
 // Short ways to write the tests' data.
 import ./attempts { Attempt, Grade }
 import ./history { History }
+import ./period { Period }
 import ./skills { Exercise, Skill, SkillId }
 import ./survey { Survey, Work }
 
@@ -35,14 +36,14 @@ pub fn skill_of(id: Str, prerequisites: [SkillId] = []) -> Skill {
 // Here an exercise's only skill is the first letter of its id.
 pub fn survey_of(map: [Skill], newest_first: [Attempt]) -> Survey {
   past = history_of(newest_first)
-  since = now() - days(14)
-  recent = past.recent(since).map(evidence => Work {
+  period = Period(now(), days(14))
+  recent = past.recent(period.since).map(evidence => Work {
     exercise: exercise_on(evidence.exercise, [evidence.exercise.first_bytes(1)]),
     evidence,
   })
 
   Survey {
-    since,
+    period,
     look_size: 10,
     attempted: past.seen,
     past,

@@ -215,7 +215,7 @@ pub fn needs_older_attempts(
   claim result == not is_settled(skill, past, since, look_size, attempted)
 
   // Three recent exercises are always enough.
-  claim if past.has_sittings_since(since)
+  claim if past.has_recent_work(since)
       and past.evidence.values()
           .count(piece => skill.lists(piece.exercise) and piece.last_tried >= since)
         >= 3 {
@@ -227,8 +227,7 @@ pub fn needs_older_attempts(
   claim if result and is_whole_look(skill, past, since, 3, attempted) {
     evidence = judged_on(skill, past, since, look_size)
     gets_second_look(skill, past, since)
-      and (evidence.size < look_size
-        or any piece in evidence { not past.has_sittings_since(piece.last_tried) })
+      and (evidence.size < look_size or any piece in evidence { not past.has_all_of(piece) })
   }
 
   proof recent_work_comes_first(skill, past.evidence.values(), since)
@@ -249,10 +248,11 @@ fn Assessment.could_change(
   attempted: Set<ExerciseId>,
 ) -> Bool {
   // Having seen an exercise isn't enough, since a graded try may lie behind a voided one.
-  has_unread = skill.exercises.any(
-    exercise => attempted.has(exercise.id) and not past.evidence.has(exercise.id)
-  )
-  has_cut_sitting = @evidence.any((_, piece) => not past.has_sittings_since(piece.last_tried))
+  has_unread = not past.has_passed_fresh_start()
+    and skill.exercises.any(
+      exercise => attempted.has(exercise.id) and not past.evidence.has(exercise.id)
+    )
+  has_cut_sitting = @evidence.any((_, piece) => not past.has_all_of(piece))
   (@evidence.size < enough and has_unread) or has_cut_sitting
 }
 
@@ -265,12 +265,11 @@ spec fn is_whole_look(
   attempted: Set<ExerciseId>,
 ) -> Bool {
   evidence = counted(skill, past.evidence.values(), since, enough)
-  has_all = every exercise in skill.exercises {
+  has_all = past.has_passed_fresh_start() or every exercise in skill.exercises {
     past.evidence.has(exercise.id) or not attempted.has(exercise.id)
   }
 
-  (evidence.size >= enough or has_all)
-    and every piece in evidence { past.has_sittings_since(piece.last_tried) }
+  (evidence.size >= enough or has_all) and every piece in evidence { past.has_all_of(piece) }
 }
 
 // The first look is whole, and so is the second if the skill gets one.
@@ -297,7 +296,7 @@ pub proof fn settled_is_final(
   look_size: Int,
   attempted: Set<ExerciseId>,
 ) {
-  require past.has_sittings_since(since), is_settled(skill, past, since, look_size, attempted)
+  require past.has_recent_work(since), is_settled(skill, past, since, look_size, attempted)
   require further.continues(past), further.is_old_work_in(attempted, since)
 
   claim judged_on(skill, further, since, look_size) == judged_on(skill, past, since, look_size)

@@ -12,7 +12,7 @@ pub fn gather(source: Practice, course: Curriculum, period: Period, look_size: L
   // Paging stops early only when older attempts can't change the recent work, or any skill's
   // evidence (see history.recent_work_is_final and assessment.settled_is_final).
   claim if succeeds and not result.has_last_page {
-    result.past.has_sittings_since(period.since)
+    result.past.has_recent_work(period.since)
       and if result.past.is_old_work_in(result.attempted, period.since) {
         every _, skill in result.skills {
           is_settled(skill, result.past, period.since, look_size, result.attempted)
@@ -57,7 +57,7 @@ pub fn gather(source: Practice, course: Curriculum, period: Period, look_size: L
 
   since = period.since
   var feed = Feed(period.fresh_start)
-  feed.read_while(source, past => not past.has_sittings_since(since))
+  feed.read_while(source, past => not past.has_recent_work(since))
 
   (recent, unmapped) = look_up(course, feed.past.recent(since))
   var suspects = skills_behind_mistakes(course, recent)
@@ -94,7 +94,7 @@ fn page_back(
   look_size: LookSize,
   attempted: Set<ExerciseId>,
 ) {
-  proved require feed.is_finished() or feed.past.has_sittings_since(since)
+  proved require feed.is_finished() or feed.past.has_recent_work(since)
   claim if succeeds {
     has_enough(feed, suspects.values(), since, look_size, attempted)
   }
@@ -113,7 +113,7 @@ fn page_back(
     skill = suspects.value_at(at)
     feed.read_while(source, past => needs_older_attempts(skill, past, since, look_size, attempted))
 
-    proof if before.has_sittings_since(since) {
+    proof if before.has_recent_work(since) {
       history.recent_work_is_final(before, feed.past, since)
     }
 
@@ -136,7 +136,7 @@ spec fn has_enough(
   attempted: Set<ExerciseId>,
 ) -> Bool {
   feed.is_finished()
-    or (feed.past.has_sittings_since(since)
+    or (feed.past.has_recent_work(since)
       and if feed.past.is_old_work_in(attempted, since) {
         every skill in skills { is_settled(skill, feed.past, since, look_size, attempted) }
       })

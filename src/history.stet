@@ -135,8 +135,26 @@ pub fn History.add(edit self, attempt: Attempt) {
 
 // Whether every sitting that ended at or after this time has been read to its start. A page can end
 // in the middle of one, with the right answer on this side and the wrong ones on the other.
-pub fn History.has_sittings_since(self, time: Moment) -> Bool {
+fn History.has_sittings_since(self, time: Moment) -> Bool {
   @read_back_to is some(oldest) and oldest < time - sitting
+}
+
+// Whether all of the attempts that are still to be read are set aside.
+pub fn History.has_passed_fresh_start(self) -> Bool {
+  @read_back_to is some(oldest) and @sets_aside(oldest)
+}
+
+// Whether no older attempt can change this piece. One that's set aside can only add its hints.
+pub fn History.has_all_of(self, piece: Evidence) -> Bool {
+  @has_sittings_since(piece.last_tried) or (@has_passed_fresh_start() and piece.outcome != :unaided)
+}
+
+// Whether no older attempt can change the recent work.
+pub fn History.has_recent_work(self, since: Moment) -> Bool {
+  if @has_sittings_since(since) { return true }
+
+  @has_passed_fresh_start()
+    and @evidence.all((_, piece) => not piece.is_recent(since) or @has_all_of(piece))
 }
 
 pub fn History.recent(self, since: Moment) -> List<Evidence> {
@@ -154,6 +172,8 @@ pub spec fn History.is_old_work_in(self, attempted: Set<ExerciseId>, since: Mome
 // Each piece keeps its place and its date, one whose sitting was whole doesn't change at all, and
 // any new piece is at least as old as all that had been read.
 pub spec fn History.continues(self, start: History) -> Bool {
+  if @fresh_start != start.fresh_start { return false }
+
   oldest = start.read_back_to else return true
   had = start.evidence.values()
   has = @evidence.values()
@@ -164,7 +184,7 @@ pub spec fn History.continues(self, start: History) -> Bool {
     and every at, piece in had {
       has[at].exercise == piece.exercise
         and has[at].last_tried == piece.last_tried
-        and if start.has_sittings_since(piece.last_tried) { has[at] == piece }
+        and if start.has_all_of(piece) { has[at] == piece }
     }
 }
 
@@ -176,7 +196,7 @@ pub proof fn continuing_twice(start: History, middle: History, end: History) {
 
 // Once the recent period has been read, no older attempts can change the recent work.
 pub proof fn recent_work_is_final(past: History, further: History, since: Moment) {
-  require past.has_sittings_since(since), further.continues(past)
+  require past.has_recent_work(since), further.continues(past)
 
   claim further.recent(since) == past.recent(since)
 

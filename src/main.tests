@@ -429,6 +429,34 @@ test "what's set aside is said before what's left out, and is never named as lef
   )
 }
 
+test "the search for evidence ends at the first attempt that's set aside" {
+  world = retaking()
+  broken_page = world.attempts.find_where(attempt => attempt.exercise == "f11")
+  options = each("", " --days 400", " --evidence 50")
+  expect run_on(World { ..world, broken_page }, "{this_term}{options}").pages == 5
+  expect run_on(world, "ann --from 2999-01-01{options}").pages == 1
+}
+
+test "it reads the evening before only if a hint there could discount an answer" {
+  (grade, verdict, pages) = each(
+    (
+      attempts.Grade.correct,
+      "50% on 3 exercises since 2027-01-30 (1 missed, 1 hinted, 1 unaided)",
+      12,  // Once the hint is found, nothing earlier can matter.
+    ),
+    (
+      attempts.Grade.wrong,
+      "33% on 3 exercises since 2027-01-30 (2 missed, 0 hinted, 1 unaided)",
+      7,
+    ),
+  )
+  evening = List.filled(5, tried("f9", term_age() + 5m, :wrong))
+    + [tried("f6", term_age() + 10m, :wrong, hints: 1)]
+  world = retaking([tried("f5", days(21), :wrong), tried("f6", term_age() - 10m, grade)] + evening)
+  run = run_on(world, "{this_term} --days {each(14, 30, 400)}")
+  expect run.brief.contains("Likely gap 1: Factoring\n  Scored {verdict}") and run.pages == pages
+}
+
 // ## Against the model
 
 fn expect_models_brief(world: World, evidence: LookSize = 10) {

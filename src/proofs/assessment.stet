@@ -41,7 +41,7 @@ proof fn whole_look_is_final(
   enough: Int,
   attempted: Set<ExerciseId>,
 ) {
-  require past.has_sittings_since(since), is_whole_look(skill, past, since, enough, attempted)
+  require past.has_recent_work(since), is_whole_look(skill, past, since, enough, attempted)
   require further.continues(past), further.is_old_work_in(attempted, since)
 
   claim counted(skill, further.evidence.values(), since, enough)
@@ -60,7 +60,7 @@ proof fn whole_up_to(
   attempted: Set<ExerciseId>,
   count: Int,
 ) {
-  require past.has_sittings_since(since), is_whole_look(skill, past, since, enough, attempted)
+  require past.has_recent_work(since), is_whole_look(skill, past, since, enough, attempted)
   require further.continues(past), further.is_old_work_in(attempted, since)
   require 0 <= count <= further.evidence.size
 

@@ -65,6 +65,7 @@ pub fn gather(source: Practice, course: Curriculum, period: Period, look_size: L
   drop_unmapped_exercises(edit suspects, Set.of(unmapped))
 
   attempted = source.attempted()
+  cover_list_lag(edit feed, source, suspects, period, attempted)
   page_back(edit feed, source, suspects, since, look_size, attempted)
 
   Survey {
@@ -84,6 +85,20 @@ fn skills_behind_mistakes(course: Curriculum, recent: [Work]) -> Map<SkillId, Sk
 
   mistakes = recent.filter(work => work.is_mistake())
   course.skills_behind(mistakes.flat_map(work => work.exercise.skills))
+}
+
+// An exercise from just before a fresh start mustn't be suggested, though it may not have reached
+// the attempted list.
+fn cover_list_lag(
+  edit feed: Feed,
+  source: Practice,
+  suspects: Map<SkillId, Skill>,
+  period: Period,
+  attempted: Set<ExerciseId>,
+) {
+  may_suggest =
+    suspects.any((_, skill) => skill.exercises.any(exercise => not attempted.has(exercise.id)))
+  feed.read_while(source, past => may_suggest and not past.has_attempts_since(period.listed_before))
 }
 
 fn page_back(

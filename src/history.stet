@@ -133,11 +133,13 @@ pub fn History.add(edit self, attempt: Attempt) {
   }
 }
 
+pub fn History.has_attempts_since(self, time: Moment) -> Bool {
+  @read_back_to is some(oldest) and oldest < time
+}
+
 // Whether every sitting that ended at or after this time has been read to its start. A page can end
 // in the middle of one, with the right answer on this side and the wrong ones on the other.
-fn History.has_sittings_since(self, time: Moment) -> Bool {
-  @read_back_to is some(oldest) and oldest < time - sitting
-}
+fn History.has_sittings_since(self, time: Moment) -> Bool { @has_attempts_since(time - sitting) }
 
 // Whether all of the attempts that are still to be read are set aside.
 pub fn History.has_passed_fresh_start(self) -> Bool {

@@ -457,6 +457,22 @@ test "it reads the evening before only if a hint there could discount an answer"
   expect run.brief.contains("Likely gap 1: Factoring\n  Scored {verdict}") and run.pages == pages
 }
 
+test "an exercise that's set aside isn't suggested, even if it's yet to reach the attempted list" {
+  tries = [tried("l1", days(13), :correct), tried("f1", days(400), :correct)]
+  world = World { ..retaking(tries), list_lag: days(14) - 1s }
+  run = run_on(world, "ann --from 2027-02-27 --days {each(14, 400)}")
+  expect run.brief.contains("Check with [l2]") and run.brief.contains("Check with [f2]")
+  expect not run.brief.contains("[l1]") and not run.brief.contains("[f1]")
+  expect run.pages == 5
+}
+
+test "that takes no page if there's nothing to suggest, and none from further back than --days" {
+  tried_all = retaking(daily("l", "+++", 500) + daily("f", "+++++++++", 500))
+  expect run_on(tried_all, "ann --from 2027-02-28").pages == 2
+  expect run_on(retaking([tried("l1", 1h, :correct)]), "ann --from 2027-03-01").pages == 2
+  expect run_on(retaking(), "ann --from 2027-02-28 --days 2").pages == 2
+}
+
 // ## Against the model
 
 fn expect_models_brief(world: World, evidence: LookSize = 10) {

@@ -475,13 +475,14 @@ test "that takes no page if there's nothing to suggest, and none from further ba
 
 // ## Against the model
 
-fn expect_models_brief(world: World, evidence: LookSize = 10) {
+fn expect_models_brief(world: World, evidence: LookSize = 10, from: time.Date? = none) {
+  fresh_start = from.map(day => " --from {day}") else ""
   with_world(world, () => {
     calls = checkpoint()
-    expect run_command("ann --evidence {evidence}")
-      == CommandResult { stdout: model.expected_brief(world, evidence) }
+    expect run_command("ann --evidence {evidence}{fresh_start}")
+      == CommandResult { stdout: model.expected_brief(world, evidence, from) }
     expect calls.outgoing_calls("GET /students/ann/attempts").size
-      == model.expected_pages(world, evidence)
+      == model.expected_pages(world, evidence, from)
   })
 }
 
@@ -556,6 +557,57 @@ test "the brief is the same if the attempted list lags behind all of the recent 
   world = World { ..drawn, list_lag: days(14) - 1s }
   with_world(world, () => {
     expect run_command("ann") == CommandResult { stdout: model.expected_brief(world) }
+  })
+}
+
+fn days_ago(count: Int) -> time.Date { time.date(now() - days(count)) }
+
+// The generated attempts all lie within these days.
+type DaysAgo = Int where -3 <= it <= 125
+
+test "with a fresh start on any day, the brief is the model's" (
+  seed: u32,
+  ago: DaysAgo,
+  evidence: LookSize,
+) {
+  set_time_limit(120s)
+  expect_models_brief(worlds.stale_world(seed), evidence, days_ago(ago))
+}
+
+// Many of these worlds' sittings span the midnights that begin the days 0, 14 and 20 days ago.
+test "and so it is if that cuts sittings in two" {
+  set_time_limit(120s)
+  seed = u32(each(0..seed_count))
+  ago = each(0, 14, 20)
+  world = if ago == 20 { worlds.stale_world(seed) } else { worlds.wide_world(seed) }
+  expect_models_brief(world, from: days_ago(ago))
+}
+
+test "and if the attempted list lags behind the work that's set aside" {
+  set_time_limit(120s)
+  world = World { ..worlds.wide_world(u32(each(0..seed_count))), list_lag: days(14) - 1s }
+  with_world(world, () => {
+    expect run_command("ann --from {days_ago(0)}")
+      == CommandResult { stdout: model.expected_brief(world, from: days_ago(0)) }
+  })
+}
+
+// This compares the command with itself, so it shares no mistake with the model.
+test "the brief is the same however the work before a fresh start was graded" {
+  set_time_limit(120s)
+  from = days_ago(20)
+  world = worlds.stale_world(u32(each(0..seed_count)))
+  with_world(world, () => {
+    printed = run_command("ann --from {from}").stdout
+    for grade in attempts.Grade.all {
+      var regraded = copy world
+      for edit made in regraded.attempts {
+        if time.date(made.at) < from { made.regrades.push(Regrade { at: now(), grade }) }
+      }
+
+      Peers.load(regraded)
+      expect run_command("ann --from {from}") == CommandResult { stdout: printed }
+    }
   })
 }
 

@@ -20,6 +20,7 @@ data Mark {
   answer: Text,
   answered_at: Moment,
   tries: Int,
+  latest_hint: Int?,  // its position among all of the attempts
 }
 
 // The command starts a moment after now(), by when a try from just 14 days ago is old.
@@ -29,26 +30,34 @@ fn Mark.is_recent_mistake(self) -> Bool { @is_recent() and @exercise is not none
 
 fn Mark.skills(self) -> List<SkillId> { @exercise?.skills else [] }
 
+fn kept(world: World, from: time.Date?) -> List<Attempt> {
+  first_day = from else return world.attempts
+  world.attempts.filter(attempt => time.date(attempt.at) >= first_day)
+}
+
 // There's one for each graded exercise, newest first.
-fn marks_of(world: World) -> List<Mark> {
-  graded = world.attempts.filter(attempt => last_grade(attempt) != :void)
+fn marks_of(world: World, from: time.Date?) -> List<Mark> {
+  graded = kept(world, from).filter(attempt => last_grade(attempt) != :void)
   Set.of(graded.map(attempt => attempt.exercise)).map(id => {
     tries = graded.filter(attempt => attempt.exercise == id)
     sitting = tries.filter(attempt => tries[0].at - attempt.at <= 12h)
     miss = sitting.last_where(attempt => last_grade(attempt) == :wrong)
 
-    // These are the last graded try and all that came before it, even if they were voided.
-    all_tries = world.attempts.filter(attempt => attempt.exercise == id)
-    lead_up = all_tries[(all_tries.find(tries[0]) else panic("a graded try is a try"))..]
-    had_hint = lead_up.any(attempt => attempt.hints > 0 and tries[0].at - attempt.at <= 12h)
+    // These are the last graded try and all that came before it, even if voided or set aside.
+    last = world.attempts.find(tries[0]) else panic("a graded try is a try")
+    lead_up = world.attempts[last..]
+    hint = lead_up.find_where(
+      attempt => attempt.exercise == id and attempt.hints > 0 and tries[0].at - attempt.at <= 12h
+    )
     Mark {
       id,
       exercise: world.exercise(id),
       at: tries[0].at,
-      credit: if miss is not none { 0 } else if had_hint { 50 } else { 100 },
+      credit: if miss is not none { 0 } else if hint is not none { 50 } else { 100 },
       answer: miss?.answer else "",
       answered_at: miss?.at else tries[0].at,
       tries: sitting.size,
+      latest_hint: hint.map(at => last + at),
     }
   })
 }
@@ -130,14 +139,26 @@ fn suspects_of(world: World, marks: [Mark], evidence: Int) -> List<Verdict> {
 // ## The pages
 
 // How many pages of attempts have to be fetched.
-pub fn expected_pages(world: World, evidence: Int = 10) -> Int {
-  marks = marks_of(world)
+pub fn expected_pages(world: World, evidence: Int = 10, from: time.Date? = none) -> Int {
+  marks = marks_of(world, from)
+  tries = kept(world, from)
 
-  // It takes one attempt from before a sitting to show that the sitting is whole.
-  var needed = world.attempts.count(attempt => now() - attempt.at < 336h + 12h) + 1
+  // It takes one attempt from before a stretch of time to show that the stretch is whole.
+  var needed = tries.count(attempt => now() - attempt.at < 336h + 12h) + 1
+  for mark in marks {
+    if mark.is_recent() {
+      needed = max(needed, attempts_to_settle(mark, world, tries.size))
+    }
+  }
+
   for verdict in suspects_of(world, marks, evidence) {
     for mark in verdict.counted {
-      needed = max(needed, world.attempts.count(attempt => mark.at - attempt.at <= 12h) + 1)
+      needed = max(needed, attempts_to_settle(mark, world, tries.size))
+    }
+
+    // The attempted list can't vouch for the last 14 days, whether or not they're set aside.
+    if not verdict.unseen.is_empty() {
+      needed = max(needed, world.attempts.count(attempt => now() - attempt.at < 336h) + 1)
     }
 
     // Only the end of the history shows that all of an exercise's tries were voided.
@@ -146,28 +167,41 @@ pub fn expected_pages(world: World, evidence: Int = 10) -> Int {
         and marks.all(mark => mark.id != exercise.id)
     })
 
-    if verdict.counted.size < verdict.wanted and has_voided { needed = world.attempts.size }
+    if verdict.counted.size < verdict.wanted and has_voided { needed = max(needed, tries.size + 1) }
   }
 
   max(1, min(needed, world.attempts.size).ceil_div(world.page_size))
 }
 
+// A sitting is followed into the work that's set aside only to look for a hint that would count.
+fn attempts_to_settle(mark: Mark, world: World, kept_count: Int) -> Int {
+  whole = world.attempts.count(attempt => mark.at - attempt.at <= 12h) + 1
+  if mark.credit == 100 { return whole }
+
+  decided_at = if mark.credit == 0 { 0 } else { mark.latest_hint else panic("it was hinted") }
+  min(whole, max(kept_count, decided_at) + 1)
+}
+
 // ## The brief
 
-pub fn expected_brief(world: World, evidence: Int = 10) -> Text {
-  marks = marks_of(world)
+pub fn expected_brief(world: World, evidence: Int = 10, from: time.Date? = none) -> Text {
+  marks = marks_of(world, from)
   recent = marks.filter(mark => mark.is_recent())
   known = recent.filter(mark => mark.exercise is not none)
   unknown = recent.filter(mark => mark.exercise is none).map(mark => mark.id)
   mistakes = marks.filter(mark => mark.is_recent_mistake())
 
+  since = max("2027-02-15", from.map(day => "{day}") else "")
+  advice = if since == "2027-02-15" { " To look further back, raise --days." } else { "" }
+
   var text = "Lesson brief for ann\n"
   text += if recent.is_empty() {
-    "No graded attempts since 2027-02-15. To look further back, raise --days.\n"
+    "No graded attempts since {since}.{advice}\n"
   } else {
-    "Since 2027-02-15: {known.size.with_noun("exercise")} ({tally(known)}).\n"
+    "Since {since}: {known.size.with_noun("exercise")} ({tally(known)}).\n"
   }
 
+  if from is some(day) { text += "Work before {day} is set aside.\n" }
   text += list_line("Left out, because they aren't in the curriculum", unknown)
   if mistakes.is_empty() { return text }
 

@@ -167,6 +167,11 @@ pub fn assess(skill: Skill, past: History, since: Moment, look_size: LookSize) -
     past.evidence.get(id) == piece and skill.exercises.any(exercise => exercise.id == id)
   }
 
+  // Neither look reaches back before a fresh start.
+  claim if past.fresh_start is some(start) {
+    every _, piece in result.evidence { piece.last_tried >= start and piece.answered_at >= start }
+  }
+
   // A second look can clear a skill, but never makes one weak or untested.
   spec at_first = standing_on(first_look(skill, past, since))
   claim result.standing == at_first or (at_first == :weak and result.standing == :cleared)
@@ -228,6 +233,15 @@ pub fn needs_older_attempts(
     evidence = judged_on(skill, past, since, look_size)
     gets_second_look(skill, past, since)
       and (evidence.size < look_size or any piece in evidence { not past.has_all_of(piece) })
+  }
+
+  // The work before a fresh start is only read for the hints in an unaided answer's sitting.
+  claim if result and past.has_passed_fresh_start() {
+    any _, piece in past.evidence {
+      skill.lists(piece.exercise)
+        and piece.outcome == :unaided
+        and not past.has_attempts_since(piece.last_tried - 12h)
+    }
   }
 
   proof recent_work_comes_first(skill, past.evidence.values(), since)

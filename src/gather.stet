@@ -43,6 +43,13 @@ pub fn gather(source: Practice, course: Curriculum, period: Period, look_size: L
     result.period == period and result.look_size == look_size and result.is_complete()
   }
 
+  claim if succeeds { result.past.fresh_start == period.fresh_start }
+
+  // If an exercise could be suggested, all of the work that the attempted list may lack was read.
+  claim if succeeds and not result.has_last_page and may_suggest(result.skills, result.attempted) {
+    result.past.has_attempts_since(period.listed_before)
+  }
+
   // The list of attempted exercises is just as the practice service gave it.
   claim if succeeds {
     any Practice.attempted(_) returned listed { listed == result.attempted }
@@ -96,9 +103,35 @@ fn cover_list_lag(
   period: Period,
   attempted: Set<ExerciseId>,
 ) {
-  may_suggest =
-    suspects.any((_, skill) => skill.exercises.any(exercise => not attempted.has(exercise.id)))
-  feed.read_while(source, past => may_suggest and not past.has_attempts_since(period.listed_before))
+  proved require feed.is_finished() or feed.past.has_recent_work(period.since)
+  claim if succeeds {
+    feed.past.recent(period.since) == (old feed.past).recent(period.since)
+  }
+
+  claim if succeeds and may_suggest(suspects, attempted) {
+    feed.is_finished() or feed.past.has_attempts_since(period.listed_before)
+  }
+
+  // Unless a fresh start shortened the period, this work has been read, and no page is fetched.
+  claim if period.listed_before == period.since
+      and ((old feed.past).fresh_start else period.since) <= period.since {
+    practice.Pager.read never called
+  }
+
+  if not may_suggest(suspects, attempted) { return }
+
+  feed.read_while(source, past => not past.has_attempts_since(period.listed_before))
+  proof if (old feed.past).has_recent_work(period.since) {
+    history.recent_work_is_final(old feed.past, feed.past, period.since)
+  }
+}
+
+fn may_suggest(suspects: Map<SkillId, Skill>, attempted: Set<ExerciseId>) -> Bool {
+  claim result == any _, skill in suspects {
+    any exercise in skill.exercises { not attempted.has(exercise.id) }
+  }
+
+  suspects.any((_, skill) => skill.exercises.any(exercise => not attempted.has(exercise.id)))
 }
 
 fn page_back(
@@ -115,6 +148,8 @@ fn page_back(
   }
 
   claim if succeeds { feed.past.recent(since) == (old feed.past).recent(since) }
+  claim if succeeds { feed.past.continues(old feed.past) }
+  claim if (old feed).is_finished() { feed.is_finished() }
   claim if succeeds { practice.Pager.read never failed }
 
   // An older page is fetched only when a skill has just asked for it.
@@ -123,11 +158,14 @@ fn page_back(
   for at in 0..suspects.size {
     invariant has_enough(feed, suspects.values()[..at], since, look_size, attempted)
     invariant feed.past.recent(since) == (old feed.past).recent(since)
+    invariant feed.past.continues(old feed.past)
+    invariant if (old feed).is_finished() { feed.is_finished() }
 
     spec before = feed.past
     skill = suspects.value_at(at)
     feed.read_while(source, past => needs_older_attempts(skill, past, since, look_size, attempted))
 
+    proof history.continuing_twice(old feed.past, before, feed.past)
     proof if before.has_recent_work(since) {
       history.recent_work_is_final(before, feed.past, since)
     }

@@ -32,6 +32,10 @@ pub type History {
   claim every id, piece in @evidence { piece.exercise == id and @seen.has(id) }
   claim every _, piece in @evidence { @read_back_to is some(oldest) and oldest <= piece.last_tried }
   claim is_newest_first(@evidence.values())
+  // No evidence, and so no example, comes from before a fresh start.
+  claim if @fresh_start is some(start) {
+    every _, piece in @evidence { piece.last_tried >= start and piece.answered_at >= start }
+  }
 
 pub spec fn is_newest_first(pieces: [Evidence]) -> Bool {
   every older in 0..pieces.size {
@@ -47,6 +51,12 @@ fn History.sets_aside(self, time: Moment) -> Bool { @fresh_start is some(start) 
 
 // A try that's set aside has no outcome, just like a voided one.
 fn History.outcome_of(self, attempt: Attempt) -> Outcome? {
+  claim if @fresh_start is some(start) and attempt.at < start {
+    result is none
+  } else {
+    result == attempt.outcome()
+  }
+
   if @sets_aside(attempt.at) { none } else { attempt.outcome() }
 }
 
@@ -196,11 +206,21 @@ pub proof fn continuing_twice(start: History, middle: History, end: History) {
   claim end.continues(start)
 }
 
+// Without a fresh start, nothing but the start of a sitting ends the need for older attempts.
+pub proof fn only_a_fresh_start_stops_early(past: History, piece: Evidence, since: Moment) {
+  require past.fresh_start is none
+
+  claim not past.has_passed_fresh_start()
+  claim past.has_all_of(piece) == past.has_sittings_since(piece.last_tried)
+  claim past.has_recent_work(since) == past.has_sittings_since(since)
+}
+
 // Once the recent period has been read, no older attempts can change the recent work.
 pub proof fn recent_work_is_final(past: History, further: History, since: Moment) {
   require past.has_recent_work(since), further.continues(past)
 
   claim further.recent(since) == past.recent(since)
+  claim further.has_recent_work(since)
 
   had = past.evidence.values()
   has = further.evidence.values()

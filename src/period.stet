@@ -12,6 +12,17 @@ pub data Period {
 }
 
 pub fn Period.new(now: Moment, length: Duration, fresh_start: Moment? = none) -> Period {
+  claim if fresh_start is some(start) and start > now - length {
+    result.since == start and result.is_shortened
+  } else {
+    result.since == now - length
+      and not result.is_shortened
+      and result.listed_before == result.since
+  }
+
+  claim result.fresh_start == fresh_start
+  claim now - length <= result.listed_before <= now - min(length, 24h * 14)
+
   usual = now - length
   since = max(usual, fresh_start else usual)
   Period {

@@ -198,6 +198,7 @@ fn suspects(known: Survey) -> List<Finding> {
 
   var findings = List<Finding>()
   for id, skill in known.skills {
+    // Each finding is sound by the claims of `assess` and `unseen_exercises`.
     invariant every finding in findings { is_sound(finding, known) }
 
     var explains = 0, later_mistakes = List<Work>()

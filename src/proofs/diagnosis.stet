@@ -90,6 +90,7 @@ proof fn nothing_is_earlier(known: Survey, start: SkillId, ids: [SkillId]) {
     not (has_standing(known, id, :weak) and is_before(known, id, found))
   }
 
+  // If no skill is earlier, the answer is `start` itself.
   survey.skill_needs_itself(known, start)
   if ids.last() is some(last) {
     nothing_is_earlier(known, start, ids[..ids.size - 1])
@@ -101,7 +102,10 @@ proof fn nothing_is_earlier(known: Survey, start: SkillId, ids: [SkillId]) {
       prove every id in ids {
         if is_before(known, id, last) { is_before(known, id, so_far) }
       } by {
+        // `so_far` needs `id` by way of `last`.
         survey.needs_are_passed_on(known, [so_far], last, id)
+
+        // If `id` needed `so_far` in turn, so would `last`, which comes before it.
         if known.needs([id], so_far) { survey.needs_are_passed_on(known, [last], id, so_far) }
       }
     }

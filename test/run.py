@@ -40,3 +40,13 @@ assert "Check with [s0-51]" in huge and len(huge.splitlines()) < 30, huge
 huge = brief("--evidence", "50", skills=skills, attempts=attempts, page_size=100)
 assert "Likely gap 1: Skill 0\n  Scored 0% on 50 exercises" in huge, huge
 assert huge.endswith("try next: Skill 1 (0% on 50 exercises)\n    Check with [s1-51] Solve it\n"), huge
+
+# A fresh start some 200 days ago, which sets aside the work on the first half of those skills. The
+# gap is the first that still has 3 exercises.
+day = attempts[50_000]["at"][:10]
+kept = sum(each["at"] >= day for each in attempts)
+first = 999 - (kept - 3) // 100
+huge = brief("--from", day, "--evidence", "50", skills=skills, attempts=attempts, page_size=100)
+assert huge.splitlines()[2] == f"Work before {day} is set aside.", huge
+assert f"Likely gap 1: Skill {first}\n" in huge and "Likely gap 2" not in huge, huge
+assert "  Skill 0: 0 exercises," in huge and "Check with [s0-51]" in huge, huge

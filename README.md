@@ -36,9 +36,9 @@ Add `--evidence 3`, and Exponent laws is the gap. The brief then says when it wa
 names Chain rule as the skill to try next if it checks out.
 
 For your own services, set `PRACTICE_URL` and `CURRICULUM_URL`, and run
-`tmp/main STUDENT [--days N] [--evidence N]`. If they need bearer tokens, set `PRACTICE_TOKEN` and
-`CURRICULUM_TOKEN`. It exits with 0 after a brief, 1 if a service failed, 2 for a wrong option or
-setting, and 3 if the brief couldn't be written.
+`tmp/main STUDENT [--days N] [--evidence N] [--from DATE]`. If they need bearer tokens, set
+`PRACTICE_TOKEN` and `CURRICULUM_TOKEN`. It exits with 0 after a brief, 1 if a service failed, 2 for a
+wrong option or setting, and 3 if the brief couldn't be written.
 
 If the curriculum knows none of the recent exercises, the brief has "0 exercises" and names them as
 left out, and the exit code is still 0. **A wrong curriculum address looks like that** when its server
@@ -61,6 +61,18 @@ answers 404, so check `CURRICULUM_URL` if you see it.
   and that has no weak skill before it. If it's judged on no recent exercise, the brief says when it
   was last practiced. If weak skills are built on it, the earliest of them is named to try next.
 
+## A fresh start
+For a student who retakes the course, `--from 2026-09-01` sets aside the attempts that were made before
+00:00 UTC on that day, and the brief says so. They aren't evidence, even in a second look, and the
+command doesn't page through them to find any. If that day begins later than the recent period would,
+the period begins with it.
+
+The earlier work still matters in two ways:
+- **Its exercises are never suggested.** The attempted list may lag, so set-aside attempts from the last
+  14 days (or `--days`, if that's fewer) are still read when there's an exercise to suggest.
+- **Its hints still count within a sitting.** After a hint at 23:50, a right answer at 00:10 earns 50%.
+  So the 12 hours before an unaided answer are still read.
+
 ## What the services have to offer
 | Service | GET | Answer |
 |-|-|-|
@@ -80,7 +92,7 @@ The command relies on two of these lists, and can't tell if they're wrong:
 - **The attempted list** is trusted to be full, though it may lag behind the recent work. If it omits
   an old exercise, that exercise may be suggested, and paging may stop before it's found. A weak skill
   can then be called untested, a second look can go by too little, and the brief can depend on the
-  page size.
+  page size. Work that `--from` sets aside has to be on it after 14 days, even with a larger `--days`.
 - **A skill's list of exercises** decides its older work and its suggestions, since only recent
   exercises are looked up. So old work on an exercise that it doesn't list is missed, and one that
   it lists may be suggested though it can't be looked up. If it lists a recent exercise that doesn't
@@ -93,8 +105,12 @@ services' JSON and writing the brief's text are only tested.
 **Evidence.** These are proved:
 - Trying an exercise again never adds a second piece of evidence, and no skill counts one twice.
 - An attempt counts by its latest regrade. As each one is read, it stands for its exercise exactly if
-  it's the latest graded try, or the worst so far in that sitting, with its own answer and date.
-- A right answer earns less after a hint in its sitting, even one on a voided try.
+  it isn't set aside, and is the latest graded try or the worst so far in that sitting. It does so with
+  its own answer and date.
+- An attempt is set aside exactly if it was made before the fresh start. An exercise with no graded try
+  since then counts for no skill, even in a second look.
+- A fresh start moves the recent period's beginning exactly if it's later.
+- A right answer earns less after a hint in its sitting, even one on a voided or set-aside try.
 - A skill is judged on all of the recent work on its exercises, and on its newest older work only to
   make up 3, or the size of a second look. It's untested exactly when that's fewer than 3, and
   otherwise weak exactly below 60%.
@@ -104,9 +120,9 @@ services' JSON and writing the brief's text are only tested.
 - A recent exercise that's named as left out counts for no skill. Any other counts for each judged
   skill that it names.
 
-Only tested: that each attempt on a page is read, the count of tries, where the recent period begins,
-that `--evidence` sets the size of a second look, and that a skill's list of exercises is otherwise
-just as the curriculum sent it.
+Only tested: that each attempt on a page is read, the count of tries, that `--days`, `--from` and
+`--evidence` set the recent period, the fresh start and the size of a second look, and that a skill's
+list of exercises is otherwise just as the curriculum sent it.
 
 **Paging.** These are proved:
 - Paging stops before the last page only when no older attempts could change the recent work, or the
@@ -116,9 +132,14 @@ just as the curriculum sent it.
 - Paging back for the skills fetches a page only when one of them asks for it. A skill with 3 recent
   exercises never does. Once its first look is complete, a skill asks only if it gets a second look,
   and that's short of exercises or may have a sitting cut short.
+- Once a set-aside attempt has been read, a skill asks only while the sitting of one of its unaided
+  answers may be cut short.
+- If there's an exercise to suggest, paging reaches back past the work that the attempted list may lag
+  behind. That takes no extra page unless a fresh start shortened the recent period.
 
 Only tested: telling which page is the last, that no other page of attempts is fetched needlessly,
-and that the brief's text is the same at any page size.
+that the brief's text is the same at any page size, and that a run without `--from` has just the brief
+and the pages that it had before there was such an option.
 
 **Gaps.** These are proved:
 - The gaps are exactly the weak skills that lie behind a recent mistake and have no weak skill before
@@ -131,8 +152,8 @@ and that the brief's text is the same at any page size.
   to check a skill is on it. The search for them falls short only if the skill has no more unseen ones.
 
 Only tested: how many mistakes a skill could explain, the ranking, the example mistakes, which gap a
-later weak skill is shown under, which one to try next, the "Last practiced" date, and that the unseen
-exercises which were found reach the brief.
+later weak skill is shown under, which one to try next, the "Last practiced" date, that the unseen
+exercises which were found reach the brief, and that none is one that the attempted list lags behind.
 
 **Failures.** It's proved that no brief is written after a failure to get a page, an exercise or a
 skill. Which answers count as failures, the retries, the time limit and the error messages are only
@@ -142,7 +163,8 @@ curriculum answers about the id that it was asked for, is checked on every run.
 **The tests** compare the whole brief, and the number of pages of attempts that were fetched, with
 those of a plain model, which sees the full history at once. Their generated worlds have up to 16
 skills, page sizes from 1 to 1,000, voided and regraded tries, cycles, and exercises that are unlisted
-or unknown. Those of mostly old work are run with `--evidence` from 3 to 50. A test checks that the
+or unknown. Those of mostly old work are run with `--evidence` from 3 to 50. Many are run with `--from`
+too, on days that cut sittings in two, and with an attempted list that lags. A test checks that the
 worlds reach each part of the brief, and overflow each list but the cleared one, which has a test of
-its own. Other tests check each example against the service's records, send very long texts, simulate
-network faults, and run the built program on 100,000 attempts.
+its own. Other tests check each example against the service's records, regrade all of the set-aside
+work, send very long texts, simulate network faults, and run the built program on 100,000 attempts.

@@ -99,66 +99,67 @@ The command relies on two of these lists, and can't tell if they're wrong:
   name the skill, a mistake there can count against a gap that isn't said to explain it.
 
 ## What's proved, and what's only tested
-The proofs cover whatever has been read from the services, and end at the diagnosis. Reading the
-services' JSON and writing the brief's text are only tested.
+The proofs start from the data that the command has taken in, and end at its verdicts. So every rule
+below rests on these jobs, which are only tested:
+- **Reading the options,** so that `--days`, `--from` and `--evidence` take effect.
+- **Reading the services' answers:** taking in each attempt on a page, telling which page is the last,
+  and keeping the curriculum's lists of skills, prerequisites and exercises as they were sent.
+- **Leaving out a recent exercise only if the curriculum doesn't know it.** Below, a "recent mistake"
+  is one that wasn't left out.
+- **Writing the brief,** with its percentages, counts and dates.
 
 **Evidence.** These are proved:
 - Trying an exercise again never adds a second piece of evidence, and no skill counts one twice.
-- An attempt counts by its latest regrade. As each one is read, it stands for its exercise exactly if
-  it isn't set aside, and is the latest graded try or the worst so far in that sitting. It does so with
-  its own answer and date.
-- An attempt is set aside exactly if it was made before the fresh start. An exercise with no graded try
+- An attempt counts by its latest regrade.
+- An exercise counts by the worst graded try of its last sitting, with that try's answer and date.
+- The fresh start sets aside just the attempts that were made before it. An exercise with no graded try
   since then counts for no skill, even in a second look.
-- A fresh start moves the recent period's beginning exactly if it's later.
+- The recent period begins at the fresh start, if that's later than it would otherwise begin.
 - A right answer earns less after a hint in its sitting, even one on a voided or set-aside try.
 - A skill is judged on all of the recent work on its exercises, and on its newest older work only to
   make up 3, or the size of a second look. It's untested exactly when that's fewer than 3, and
   otherwise weak exactly below 60%.
 - A skill gets a second look exactly as described above, and is cleared exactly if it passes. That
-  never makes a skill weak or untested, and a size of 3 changes no verdict or evidence.
+  never makes a skill weak or untested, and a second look at just 3 exercises changes nothing.
 - A skill whose only two recent exercises were both missed is weak or untested, whatever came before.
 - A recent exercise that's named as left out counts for no skill. Any other counts for each judged
   skill that it names.
 
-Only tested: that each attempt on a page is read, the count of tries, that `--days`, `--from` and
-`--evidence` set the recent period, the fresh start and the size of a second look, and that a skill's
-list of exercises is otherwise just as the curriculum sent it.
-
 **Paging.** These are proved:
 - Paging stops before the last page only when no older attempts could change the recent work, or the
-  evidence that any skill is judged on. For the skills, this assumes that the service's attempted
-  list has every exercise whose graded attempts are all older than the recent period. Nothing checks
-  that. The list may lag behind the recent work.
-- Paging back for the skills fetches a page only when one of them asks for it. A skill with 3 recent
-  exercises never does. Once its first look is complete, a skill asks only if it gets a second look,
-  and that's short of exercises or may have a sitting cut short.
-- Once a set-aside attempt has been read, a skill asks only while the sitting of one of its unaided
-  answers may be cut short.
-- If there's an exercise to suggest, paging reaches back past the work that the attempted list may lag
-  behind. That takes no extra page unless a fresh start shortened the recent period.
+  evidence that any skill is judged on. For the skills, this assumes that the attempted list has all
+  of the work from before the recent period. Nothing checks that.
+- Once the recent work is read, a page is fetched for evidence only when a skill needs it. A skill with
+  3 recent exercises never does. One with 3 in all needs more only for a second look, or to reach the
+  start of a sitting.
+- A skill needs no more pages once the fresh start is passed, except to look for hints in the 12 hours
+  before an unaided answer.
+- If there's an exercise to suggest, paging covers the last 14 days (or `--days`, if that's fewer), in
+  case the attempted list lags. That takes extra pages only if a fresh start shortened the recent period.
 
-Only tested: telling which page is the last, that no other page of attempts is fetched needlessly,
-that the brief's text is the same at any page size, and that a run without `--from` has just the brief
-and the pages that it had before there was such an option.
+Only tested: that no other page of attempts is fetched needlessly, that the brief is the same at any
+page size, and that a run without `--from` has the brief and the pages that it had before that option.
 
 **Gaps.** These are proved:
 - The gaps are exactly the weak skills that lie behind a recent mistake and have no weak skill before
-  them. Each other skill behind a mistake is found to be weak, untested, cleared or solid, by
-  its evidence.
-- Every skill behind a recent mistake is fetched, however long the chain of prerequisites.
-- A recent mistake is unexplained exactly when no weak skill lies behind it, and there's no gap only
-  if that's so of every one. That holds even if prerequisites form a cycle.
-- The student's list of attempted exercises is read to its last page, and no exercise that's chosen
-  to check a skill is on it. The search for them falls short only if the skill has no more unseen ones.
+  them. Skills in a cycle of prerequisites are equally early.
+- Every skill behind a recent mistake is fetched and judged, however long the chain of prerequisites.
+- A recent mistake is called unexplained exactly when no weak skill lies behind it. If a weak skill lies
+  behind any of them, there's a gap.
+- The attempted list is read to its last page, and no exercise that's chosen to check a skill is on it.
+  Fewer are found than were wanted only if the skill has no more unseen ones.
 
-Only tested: how many mistakes a skill could explain, the ranking, the example mistakes, which gap a
-later weak skill is shown under, which one to try next, the "Last practiced" date, that the unseen
-exercises which were found reach the brief, and that none is one that the attempted list lags behind.
+Only tested: the ranking, the example mistakes, which gap a later weak skill is shown under, and which
+one to try next. It's also only tested that the unseen exercises reach the brief, and that none is an
+attempted one that's still too new to be on the list.
 
-**Failures.** It's proved that no brief is written after a failure to get a page, an exercise or a
-skill. Which answers count as failures, the retries, the time limit and the error messages are only
-tested. That attempts come newest first, that pages don't go round in a circle, and that the
-curriculum answers about the id that it was asked for, is checked on every run.
+**Failures.** It's proved that no brief is written once the code that fetches pages, exercises or skills
+reports a failure. That it reports every failed call, and doesn't take one for an empty page or an
+unknown exercise, is only tested. So are the retries, the time limit and the error messages.
+
+Every run checks that attempts come newest first, that pages don't go round in a circle, and that the
+curriculum answers about the id that it was asked for. An attempt that's out of order on a page that's
+never fetched goes unnoticed.
 
 **The tests** compare the whole brief, and the number of pages of attempts that were fetched, with
 those of a plain model, which sees the full history at once. Their generated worlds have up to 16

@@ -42,3 +42,43 @@ Factoring (f1 to f15) comes before Limits (l1 to l6), and l4 to l6 were missed i
    Factoring, all 991 pages were fetched. A slow service would run out of the 5 minutes.
 8. **Should a student who needs hints for everything get a gap?** Five recent Limits exercises, all right
    after hints, score 50%. Since none was missed, the brief is just the summary.
+
+## 2027-01-08, a second review of the same code (ccff3d2)
+**No bug was found.** This one looked where the first didn't, again on the built program:
+- The brief's whole text, with its ranking, examples, suggestions and skill to try next. It matched a
+  new model in 2,000 random worlds at page sizes 1, 7 and 500. They had exercises with no skill or
+  several, and ones that were unlisted, listed twice or unknown.
+- HTTPS with a good, an untrusted and a misnamed certificate. Tokens, addresses with a path or a query,
+  HTTP/1.0, gzip, chunks, redirects, closed connections, a dripping reply and pages that never end.
+- Null, extra and mistyped JSON fields, years from 0 to 9999, odd student ids, and a full or closed output.
+- Other large shapes, each done in about 3 s or less: 19,000 recent misses in one skill, 500 skills that
+  each need all before them, 100,000 tries at one exercise, and a page on either side of 16 MiB.
+
+### For the owner to decide
+All were seen, and only 13 ends in an error. The examples use the same Factoring and Limits as above.
+
+9. **Should the recent period begin at midnight?** It begins at the time of day of the run, but the
+   brief prints only the date. At 01:16 UTC on 2027-01-08, three misses at 00:05 on 2026-12-25 gave "No
+   graded attempts since 2026-12-25". With `--from 2026-12-25` the next line says that only the work
+   before that day is set aside, and they're still left out. `--days 15` finds the gap in Limits.
+10. **Should shared mistakes outweigh a skill's own exercises?** f1 to f12 were unaided 15 to 16 days ago,
+    and Factoring looks solid. If l4 to l6 also name Factoring, it's the gap, at 0%. Those three count
+    as its recent work, so it gets no second look, and the twelve right answers aren't mentioned.
+11. **Should doing it again the next morning erase a mistake?** l4 to l6 were missed after hints, and
+    then answered right. If that's 11.9 hours later, Limits is the gap, at 0%. If it's 12.1 hours later,
+    the whole brief is "3 exercises (0 missed, 0 hinted, 3 unaided)".
+12. **Should very old work be the gap, behind a solid skill?** Put Arithmetic before Factoring, with three
+    hinted right answers 700 days ago. Ten Factoring exercises were unaided 5 days ago. The gap is
+    Arithmetic, where nothing was ever missed, and Limits comes after it. The brief does give the date.
+13. **Should one bad record that isn't needed cost the brief?** l3 was right 20 days ago, and an unrelated
+    attempt from 500 days ago has `"answer": null`. At page size 1 there's a brief. At size 50 it exits
+    with 1, even if `--from` sets that attempt aside. The record breaks README.md's form, but a skipped
+    question could well look like that.
+14. **Should a small `--days` trust the attempted list sooner?** This adds to question 1. The list lags by
+    3 days, l4 to l6 were missed today, l3 was right 2 days ago, and f1 was missed 3 days ago. By default
+    f1 is ruled out. With `--days 1` at page size 1, it's suggested.
+15. **Should an attempt from the far future count?** Right answers to l4 to l6 that are dated in 2035, as
+    from a wrong clock, hide this week's three misses. The brief is just "0 missed, 0 hinted, 3 unaided".
+16. **Should a missing `next` mean the last page?** If the service calls it `next_cursor`, only the first
+    page of each list is read. With f1 to f3 missed 40 days ago and a page size of 2, the gap in
+    Factoring became "No likely gap", f3 was suggested, and the exit code was 0.

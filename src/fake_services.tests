@@ -6,6 +6,7 @@ import ./samples { now }
 import ./skills { Exercise, Skill }
 
 pub data World {
+  now: Moment = now(),
   skills: List<Skill> = [],
   unlisted: List<Exercise> = [],   // exercises that can be looked up, even if no skill lists them
   unknown: List<ExerciseId> = [],  // exercises that can't be looked up, even if a skill lists them
@@ -39,7 +40,7 @@ fn World.practice(self, request: PeerRequest) -> Text? {
   match request.route {
     ["GET", "students", "ann", "attempts"] => page(@attempts, @page_size, request)
     ["GET", "students", "ann", "exercises"] => {
-      listed = @attempts.filter(attempt => @list_lag == 0s or now() - attempt.at > @list_lag)
+      listed = @attempts.filter(attempt => @list_lag == 0s or @now - attempt.at > @list_lag)
       page(Set.of(listed.map(attempt => attempt.exercise)).keys(), @page_size, request)
     }
     else => none

@@ -21,7 +21,10 @@ fn with_world(world: World, scene: fn()) {
     "CURRICULUM_URL={peer_address("curriculum")}",
     "PRACTICE_TOKEN=placeholder-token",
   ]
-  scenarios.run(main, autostart: false, settings: variables, scene)
+  scenarios.run(main, autostart: false, settings: variables, () => {
+    scenarios.move_clock(world.now - now())
+    scene()
+  })
 }
 
 // The skill b builds on a, and z has nothing to do with either.
@@ -471,6 +474,45 @@ test "that takes no page if there's nothing to suggest, and none from further ba
   expect run_on(tried_all, "ann --from 2027-02-28").pages == 2
   expect run_on(retaking([tried("l1", 1h, :correct)]), "ann --from 2027-03-01").pages == 2
   expect run_on(retaking(), "ann --from 2027-02-28 --days 2").pages == 2
+}
+
+// ## The first day
+
+fn utc(text: Str) -> Moment { time.parse("{text}Z") else panic("the sample is a time") }
+
+fn tried_at(exercise: Str, at: Str, grade: attempts.Grade) -> Attempt {
+  Attempt { ..tried(exercise, 0s, grade), at: utc(at) }
+}
+
+fn limits_missed_at(at: Str) -> List<Attempt> {
+  List.filled_by(3, index => tried_at("l{4 + index}", at, :wrong))
+}
+
+fn on_january_8(take newest_first: List<Attempt>) -> World {
+  World { ..calculus([]), now: utc("2027-01-08T15:00:00"), attempts: newest_first }
+}
+
+fn suggested(printed: Str) -> List<Text> {
+  printed.lines()
+    .filter_map(line => Text((try line.trim().strip_prefix("Check with [")).cut(']').0))
+}
+
+test "the recent period begins at midnight on the day that's printed" {
+  world = on_january_8(
+    limits_missed_at("2026-12-25T00:00:00") + [tried_at("l3", "2026-12-24T23:59:59", :wrong)]
+  )
+  printed = run_on(world).brief
+  expect printed.lines()[1] == "Since 2026-12-25: 3 exercises (3 missed, 0 hinted, 0 unaided)."
+  expect printed.contains("Likely gap 1: Limits\n  Scored 0% on 3 exercises")
+  expect suggested(printed) == ["l1", "l2", "f1"]
+
+  expect run_on(world, "ann --from 2026-12-25").brief
+    == printed.replace("\n\nLikely gap", "\nWork before 2026-12-25 is set aside.\n\nLikely gap")
+  expect run_on(world, "ann --days 13").brief == """
+    Lesson brief for ann
+    No graded attempts since 2026-12-26. To look further back, raise --days.
+
+    """
 }
 
 // ## Against the model

@@ -93,7 +93,7 @@ fn main() -> u8 {
     return io.report(2, "lesson-brief: {e}")
   }
 
-  period = Period(Clock.now(), 24h * options.days, options.from?.start_of_day())
+  period = Period(Clock.now(), 24h * options.days, options.from)
   known = gather_in_time(source, course, period, options.evidence) catch e {
     return io.report(1, "lesson-brief: {system.unquoted_line(e.message)}")
   }

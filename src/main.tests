@@ -515,6 +515,35 @@ test "the recent period begins at midnight on the day that's printed" {
     """
 }
 
+type Minute = Int where 0 <= it < 24 * 60
+
+// This goes by the printed day alone, so it shares no mistake with the model.
+test "at any time of day, the summary counts just the work of the day that it prints, and later" (
+  count: Days,
+  run_at: Minute,
+  missed_at: Minute,
+  from: DaysAgo?,
+) {
+  arguments = "ann --days {count}{from.map(ago => " --from {days_ago(max(ago, 0))}") else ""}"
+  world = World { ..world_of([]), now: days_ago(0).start_of_day() + 1m * run_at, page_size: 1 }
+  with_world(world, () => {
+    summary = run_command(arguments).stdout
+    day = summary.lines()[1].trim_prefix("No graded attempts since ").first_bytes(10)
+    first = tried_at("a1", "{day}T00:00:00", :wrong)
+    Peers.load(World {
+      ..world,
+      attempts: [
+        Attempt { ..first, exercise: "a2", at: first.at + 1m * missed_at },
+        first,
+        Attempt { ..first, exercise: "a3", at: first.at - 1ms, grade: :correct },
+      ],
+    })
+
+    expect run_command(arguments).stdout.lines()[1]
+      == "Since {day}: 2 exercises (2 missed, 0 hinted, 0 unaided)."
+  })
+}
+
 // ## Against the model
 
 fn expect_models_brief(world: World, evidence: LookSize = 10, from: time.Date? = none) {

@@ -1,4 +1,5 @@
 // The stretch of a student's past that a brief is about.
+import time
 
 // Work that's set aside is taken to be on the attempted list once it's this old, which is when any
 // work is by default.
@@ -11,8 +12,11 @@ pub data Period {
   listed_before: Moment,  // the attempted list may lag behind the work since this
 }
 
-pub fn Period.new(now: Moment, length: Duration, fresh_start: Moment? = none) -> Period {
-  claim if fresh_start is some(start) and start > now - length {
+pub fn Period.new(now: Moment, length: Duration, from: time.Date? = none) -> Period {
+  // The brief prints only a day, so all of that day has to be recent.
+  claim result.since == time.date(result.since).start_of_day()
+
+  claim if result.fresh_start is some(start) and start > now - length {
     result.since == start and result.is_shortened
   } else {
     result.since == now - length
@@ -20,9 +24,10 @@ pub fn Period.new(now: Moment, length: Duration, fresh_start: Moment? = none) ->
       and result.listed_before == result.since
   }
 
-  claim result.fresh_start == fresh_start
+  claim result.fresh_start == from?.start_of_day()
   claim now - length <= result.listed_before <= now - min(length, 24h * 14)
 
+  fresh_start = from?.start_of_day()
   usual = now - length
   since = max(usual, fresh_start else usual)
   Period {

@@ -28,6 +28,7 @@
     even in a second look.
 14. Without `--from`, nothing is set aside, and the option has no effect on the brief or on the pages
     that are fetched.
+15. The "Since" line covers all of the day that it prints.
 
 ## Other rules
 - The services' forms are those in README.md. So are the numbers: recent is 14 days, a skill needs 3

@@ -46,7 +46,8 @@ answers 404, so check `CURRICULUM_URL` if you see it.
 
 ## How it judges
 - **Each exercise is one piece of evidence:** the worst try in its last sitting, which is the 12 hours
-  up to its latest graded try. It's recent if that try was in the last 14 days, or `--days`.
+  up to its latest graded try. It's recent if that try was at or after 00:00 UTC on the day 14 days
+  ago, or `--days` ago.
 - **A right answer earns** 100%, or 50% after a hint in the same sitting. The latest regrade replaces
   the first grade. A voided try isn't evidence, but its hints still count against later answers, and
   its exercise still counts as attempted.

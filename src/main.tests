@@ -416,7 +416,7 @@ test "with no recent work, it says to raise --days only if that would look furth
     Work before 2999-01-01 is set aside.
 
     """
-  expect run_on(retaking(), "ann --from 2027-02-28 --days 1").brief == """
+  expect run_on(calculus([], daily("l", "xxx", 2)), "ann --from 2027-02-28 --days 1").brief == """
     Lesson brief for ann
     No graded attempts since 2027-02-28. To look further back, raise --days.
     Work before 2027-02-28 is set aside.
@@ -473,7 +473,7 @@ test "that takes no page if there's nothing to suggest, and none from further ba
   tried_all = retaking(daily("l", "+++", 500) + daily("f", "+++++++++", 500))
   expect run_on(tried_all, "ann --from 2027-02-28").pages == 2
   expect run_on(retaking([tried("l1", 1h, :correct)]), "ann --from 2027-03-01").pages == 2
-  expect run_on(retaking(), "ann --from 2027-02-28 --days 2").pages == 2
+  expect run_on(retaking(), "ann --from 2027-02-28 --days 2").pages == 3
 }
 
 // ## The first day

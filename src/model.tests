@@ -23,8 +23,8 @@ data Mark {
   latest_hint: Int?,  // its position among all of the attempts
 }
 
-// The command starts a moment after now(), by when a try from just 14 days ago is old.
-fn Mark.is_recent(self) -> Bool { now() - @at < 336h }
+// The command starts at 09:00, and the recent period at midnight 14 days before.
+fn Mark.is_recent(self) -> Bool { now() - @at <= 345h }
 
 fn Mark.is_recent_mistake(self) -> Bool { @is_recent() and @exercise is not none and @credit == 0 }
 
@@ -144,7 +144,7 @@ pub fn expected_pages(world: World, evidence: Int = 10, from: time.Date? = none)
   tries = kept(world, from)
 
   // It takes one attempt from before a stretch of time to show that the stretch is whole.
-  var needed = tries.count(attempt => now() - attempt.at < 336h + 12h) + 1
+  var needed = tries.count(attempt => now() - attempt.at <= 345h + 12h) + 1
   for mark in marks {
     if mark.is_recent() {
       needed = max(needed, attempts_to_settle(mark, world, tries.size))

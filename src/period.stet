@@ -16,19 +16,18 @@ pub fn Period.new(now: Moment, length: Duration, from: time.Date? = none) -> Per
   // The brief prints only a day, so all of that day has to be recent.
   claim result.since == time.date(result.since).start_of_day()
 
-  claim if result.fresh_start is some(start) and start > now - length {
+  spec midnight = time.date(now - length).start_of_day()
+  claim if result.fresh_start is some(start) and start > midnight {
     result.since == start and result.is_shortened
   } else {
-    result.since == now - length
-      and not result.is_shortened
-      and result.listed_before == result.since
+    result.since == midnight and not result.is_shortened and result.listed_before == result.since
   }
 
   claim result.fresh_start == from?.start_of_day()
-  claim now - length <= result.listed_before <= now - min(length, 24h * 14)
+  claim midnight <= result.listed_before <= max(midnight, now - 24h * 14)
 
   fresh_start = from?.start_of_day()
-  usual = now - length
+  usual = time.date(now - length).start_of_day()
   since = max(usual, fresh_start else usual)
   Period {
     since,

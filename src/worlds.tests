@@ -15,9 +15,9 @@ table Age     | hours: Int {
   today       | 1
   last_night  | 13
   yesterday   | 14
-  just_recent | 335
-  just_old    | 336
-  older       | 348
+  just_recent | 345
+  just_old    | 346
+  older       | 358
   ancient     | 2000
 }
 

@@ -544,6 +544,27 @@ test "at any time of day, the summary counts just the work of the day that it pr
   })
 }
 
+// ## An attempted list that lags
+
+test "work from the last 14 days isn't suggested, though it's neither recent nor on the list" {
+  earlier = [
+    tried_at("l3", "2027-01-06T15:00:00", :correct),
+    tried_at("f1", "2027-01-05T15:00:00", :wrong),
+    tried_at("f2", "2026-12-25T00:00:00", :wrong),
+  ]
+  world = World {
+    ..on_january_8(limits_missed_at("2027-01-08T14:00:00") + earlier),
+    list_lag: days(15),
+  }
+
+  (from, count) = each(("", 2), (" --from 2027-01-08", 0))
+  printed = run_on(world, "ann --days 1{from}").brief
+  expect printed.contains(": 3 exercises (3 missed, 0 hinted, 0 unaided).\n")
+  expect printed.contains("Likely gap 1: Limits\n  Scored 0% on 3 exercises")
+  expect printed.contains("graded exercises):\n  Factoring: {count} exercises,")
+  expect suggested(printed) == ["l1", "l2", "f3"]
+}
+
 // ## Against the model
 
 fn expect_models_brief(world: World, evidence: LookSize = 10, from: time.Date? = none) {

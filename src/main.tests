@@ -565,6 +565,35 @@ test "work from the last 14 days isn't suggested, though it's neither recent nor
   expect suggested(printed) == ["l1", "l2", "f3"]
 }
 
+// Some of these periods are shorter than the list's lag, and some longer.
+type FewDays = Int where 1 <= it <= 30
+
+// That's all of the work since midnight 14 days ago.
+fn longest_lag() -> Duration { days(14) + 9h }
+
+// This compares the command with itself, and with the service's own records.
+test "whatever the options, a list that lags changes nothing, and no such work is suggested" (
+  seed: u32,
+  count: FewDays,
+  from: FewDays?,
+) {
+  set_time_limit(120s)
+  world = worlds.wide_world(seed)
+  arguments = "ann --days {count}{from.map(ago => " --from {days_ago(ago)}") else ""}"
+  lately = world.attempts.filter(made => now() - made.at <= longest_lag())
+  with_world(world, () => {
+    with_full_list = run_command(arguments)
+    Peers.load(World { ..world, list_lag: longest_lag(), page_size: 1 })
+    expect run_command(arguments) == with_full_list
+
+    Peers.load(World { ..world, list_lag: days(9999) })
+    with_empty_list = run_command(arguments)
+    for id in suggested(with_full_list.stdout + with_empty_list.stdout) {
+      expect lately.all(made => made.exercise != id)
+    }
+  })
+}
+
 // ## Against the model
 
 fn expect_models_brief(world: World, evidence: LookSize = 10, from: time.Date? = none) {

@@ -16,6 +16,9 @@ pub fn Period.new(now: Moment, length: Duration, from: time.Date? = none) -> Per
   // The brief prints only a day, so all of that day has to be recent.
   claim result.since == time.date(result.since).start_of_day()
 
+  // No option makes the attempted list be trusted for the work of the last 14 days.
+  claim result.listed_before <= time.date(now - 24h * 14).start_of_day()
+
   spec midnight = time.date(now - length).start_of_day()
   claim if result.fresh_start is some(start) and start > midnight {
     result.since == start and result.is_shortened

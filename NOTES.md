@@ -4,10 +4,6 @@
 - Should a hint from just before the `--from` day be forgotten too? A student who takes a hint at 23:50
   and is right at 00:10 would then get full credit, against rule 4. For now the rule wins, and that
   answer counts as hinted.
-- How far can the attempted list lag? An exercise from just before a recent `--from` day may not be on
-  it yet, and suggesting that would break rules 3 and 8. For now the set-aside attempts of the last 14
-  days (or `--days`, if that's fewer) are read to rule such exercises out. If the list never lags,
-  those pages can be spared.
 
 ## Rules that must always hold
 1. However often my student tries one exercise, it's one piece of evidence.
@@ -16,7 +12,8 @@
 4. A regraded answer counts by its latest grade, and an answer that follows a hint in its sitting
    never earns full credit.
 5. A likely gap is a weak skill behind a recent mistake, with no weak skill before it.
-6. Old attempts are fetched and counted only for skills that have too little recent evidence.
+6. Old attempts are counted only for skills that have too little recent evidence, and are fetched only
+   for those skills or for rule 16.
 7. If a service fails, I'm told so. I never get a brief that's built on half of the data.
 8. The brief is the same whatever size the practice service's pages are.
 9. An exercise that the brief says is left out counts toward no skill.
@@ -29,6 +26,8 @@
 14. Without `--from`, nothing is set aside, and the option has no effect on the brief or on the pages
     that are fetched.
 15. The "Since" line covers all of the day that it prints.
+16. I'm never told to set an exercise that was attempted in the last 14 days, whatever the options, the
+    page size or the attempted list.
 
 ## Other rules
 - The services' forms are those in README.md. So are the numbers: recent is 14 days, a skill needs 3
@@ -49,8 +48,8 @@
 - The search for evidence ends at the first attempt that's set aside. Paging goes past it only for the
   hints in an unaided answer's sitting, and for the work that the attempted list may lag behind. The
   latter is read only if a skill behind a mistake has an exercise that isn't on that list.
-- The service's attempted list is trusted for old work, and rules 3 and 8 rest on it. Work that's set
-  aside is old after 14 days, or `--days` if that's fewer.
+- The service's attempted list is trusted for old work, and rules 3 and 8 rest on it. It may lack
+  recent work, and any since 00:00 UTC 14 days ago. Reading that work doesn't make it recent.
 - A skill's list of exercises decides its older work and its suggestions.
 - If the curriculum knows none of the recent exercises, the brief has "0 exercises" and names them as
   left out, and the exit code is 0.

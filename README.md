@@ -70,7 +70,7 @@ the period begins with it.
 
 The earlier work still matters in two ways:
 - **Its exercises are never suggested.** The attempted list may lag, so set-aside attempts from the last
-  14 days (or `--days`, if that's fewer) are still read when there's an exercise to suggest.
+  14 days are still read when there's an exercise to suggest.
 - **Its hints still count within a sitting.** After a hint at 23:50, a right answer at 00:10 earns 50%.
   So the 12 hours before an unaided answer are still read.
 
@@ -90,10 +90,11 @@ those shown before the answer, and `regrades` may be left out:
      "regrades": [{"at": "2027-01-06T08:00:00Z", "grade": "correct"}]}
 
 The command relies on two of these lists, and can't tell if they're wrong:
-- **The attempted list** is trusted to be full, though it may lag behind the recent work. If it omits
-  an old exercise, that exercise may be suggested, and paging may stop before it's found. A weak skill
-  can then be called untested, a second look can go by too little, and the brief can depend on the
-  page size. Work that `--from` sets aside has to be on it after 14 days, even with a larger `--days`.
+- **The attempted list** is trusted to be full, though it may lack any work since 00:00 UTC 14 days
+  ago, whatever the options. So the attempts are read back that far if a skill behind a mistake has an
+  exercise that isn't on it. If it omits an older exercise, that exercise may be suggested, and paging
+  may stop before it's found. A weak skill can then be called untested, a second look can go by too
+  little, and the brief can depend on the page size.
 - **A skill's list of exercises** decides its older work and its suggestions, since only recent
   exercises are looked up. So old work on an exercise that it doesn't list is missed, and one that
   it lists may be suggested though it can't be looked up. If it lists a recent exercise that doesn't
@@ -135,8 +136,8 @@ below rests on these jobs, which are only tested:
   start of a sitting.
 - A skill needs no more pages once the fresh start is passed, except to look for hints in the 12 hours
   before an unaided answer.
-- If there's an exercise to suggest, paging covers the last 14 days (or `--days`, if that's fewer), in
-  case the attempted list lags. That takes extra pages only if a fresh start shortened the recent period.
+- If there's an exercise to suggest, paging goes back to 00:00 UTC 14 days ago, whatever the options, in
+  case the attempted list lags. That takes extra pages only then, and only if the recent period is shorter.
 
 Only tested: that no other page of attempts is fetched needlessly, that the brief is the same at any
 page size, and that a run without `--from` has the brief and the pages that it had before that option.

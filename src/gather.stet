@@ -94,8 +94,8 @@ fn skills_behind_mistakes(course: Curriculum, recent: [Work]) -> Map<SkillId, Sk
   course.skills_behind(mistakes.flat_map(work => work.exercise.skills))
 }
 
-// An exercise from just before a fresh start mustn't be suggested, though it may not have reached
-// the attempted list.
+// An exercise from just before the recent period mustn't be suggested, though it may not have
+// reached the attempted list.
 fn cover_list_lag(
   edit feed: Feed,
   source: Practice,
@@ -112,7 +112,8 @@ fn cover_list_lag(
     feed.is_finished() or feed.past.has_attempts_since(period.listed_before)
   }
 
-  // Unless a fresh start shortened the period, this work has been read, and no page is fetched.
+  // No page is fetched if there's nothing to suggest, or if this work was read as recent.
+  claim if not may_suggest(suspects, attempted) { practice.Pager.read never called }
   claim if period.listed_before == period.since
       and ((old feed.past).fresh_start else period.since) <= period.since {
     practice.Pager.read never called

@@ -462,18 +462,19 @@ test "it reads the evening before only if a hint there could discount an answer"
 
 test "an exercise that's set aside isn't suggested, even if it's yet to reach the attempted list" {
   tries = [tried("l1", days(13), :correct), tried("f1", days(400), :correct)]
-  world = World { ..retaking(tries), list_lag: days(14) - 1s }
-  run = run_on(world, "ann --from 2027-02-27 --days {each(14, 400)}")
+  world = World { ..retaking(tries), list_lag: longest_lag() }
+  run = run_on(world, "ann --from 2027-02-27 --days {each(2, 14, 400)}")
   expect run.brief.contains("Check with [l2]") and run.brief.contains("Check with [f2]")
   expect not run.brief.contains("[l1]") and not run.brief.contains("[f1]")
   expect run.pages == 5
 }
 
-test "that takes no page if there's nothing to suggest, and none from further back than --days" {
+test "that takes no page if there's nothing to suggest" {
   tried_all = retaking(daily("l", "+++", 500) + daily("f", "+++++++++", 500))
   expect run_on(tried_all, "ann --from 2027-02-28").pages == 2
   expect run_on(retaking([tried("l1", 1h, :correct)]), "ann --from 2027-03-01").pages == 2
-  expect run_on(retaking(), "ann --from 2027-02-28 --days 2").pages == 3
+  expect run_on(calculus(marked("f", "x".repeat(15)), daily("l", "+++", 3)), "ann --days 1").pages
+    == 16
 }
 
 // ## The first day
@@ -675,7 +676,7 @@ test "the brief is the same if the attempted list lags behind all of the recent 
   set_time_limit(120s)
   seed = u32(each(0..seed_count))
   drawn = if each(true, false) { worlds.wide_world(seed) } else { worlds.stale_world(seed) }
-  world = World { ..drawn, list_lag: days(14) - 1s }
+  world = World { ..drawn, list_lag: longest_lag() }
   with_world(world, () => {
     expect run_command("ann") == CommandResult { stdout: model.expected_brief(world) }
   })
@@ -706,7 +707,7 @@ test "and so it is if that cuts sittings in two" {
 
 test "and if the attempted list lags behind the work that's set aside" {
   set_time_limit(120s)
-  world = World { ..worlds.wide_world(u32(each(0..seed_count))), list_lag: days(14) - 1s }
+  world = World { ..worlds.wide_world(u32(each(0..seed_count))), list_lag: longest_lag() }
   with_world(world, () => {
     expect run_command("ann --from {days_ago(0)}")
       == CommandResult { stdout: model.expected_brief(world, from: days_ago(0)) }

@@ -158,7 +158,7 @@ pub fn expected_pages(world: World, evidence: Int = 10, from: time.Date? = none)
 
     // The attempted list can't vouch for the last 14 days, whether or not they're set aside.
     if not verdict.unseen.is_empty() {
-      needed = max(needed, world.attempts.count(attempt => now() - attempt.at < 336h) + 1)
+      needed = max(needed, world.attempts.count(attempt => now() - attempt.at <= 345h) + 1)
     }
 
     // Only the end of the history shows that all of an exercise's tries were voided.

@@ -1,8 +1,7 @@
 // The stretch of a student's past that a brief is about.
 import time
 
-// Work that's set aside is taken to be on the attempted list once it's this old, which is when any
-// work is by default.
+// The attempted list may lack any work since the day this long ago.
 const max_list_lag = 24h * 14
 
 pub data Period {
@@ -16,18 +15,17 @@ pub fn Period.new(now: Moment, length: Duration, from: time.Date? = none) -> Per
   // The brief prints only a day, so all of that day has to be recent.
   claim result.since == time.date(result.since).start_of_day()
 
-  // No option makes the attempted list be trusted for the work of the last 14 days.
-  claim result.listed_before <= time.date(now - 24h * 14).start_of_day()
+  // No option makes the attempted list be trusted for recent work, or that of the last 14 days.
+  claim result.listed_before == min(result.since, time.date(now - 24h * 14).start_of_day())
 
   spec midnight = time.date(now - length).start_of_day()
   claim if result.fresh_start is some(start) and start > midnight {
     result.since == start and result.is_shortened
   } else {
-    result.since == midnight and not result.is_shortened and result.listed_before == result.since
+    result.since == midnight and not result.is_shortened
   }
 
   claim result.fresh_start == from?.start_of_day()
-  claim midnight <= result.listed_before <= max(midnight, now - 24h * 14)
 
   fresh_start = from?.start_of_day()
   usual = time.date(now - length).start_of_day()
@@ -36,6 +34,6 @@ pub fn Period.new(now: Moment, length: Duration, from: time.Date? = none) -> Per
     since,
     fresh_start,
     is_shortened: since > usual,
-    listed_before: min(since, max(usual, now - max_list_lag)),
+    listed_before: min(since, time.date(now - max_list_lag).start_of_day()),
   }
 }

@@ -597,14 +597,19 @@ test "whatever the options, a list that lags changes nothing, and no such work i
 
 // ## Against the model
 
-fn expect_models_brief(world: World, evidence: LookSize = 10, from: time.Date? = none) {
+fn expect_models_brief(
+  world: World,
+  evidence: LookSize = 10,
+  from: time.Date? = none,
+  recent: Days = 14,
+) {
   fresh_start = from.map(day => " --from {day}") else ""
   with_world(world, () => {
     calls = checkpoint()
-    expect run_command("ann --evidence {evidence}{fresh_start}")
-      == CommandResult { stdout: model.expected_brief(world, evidence, from) }
+    expect run_command("ann --days {recent} --evidence {evidence}{fresh_start}")
+      == CommandResult { stdout: model.expected_brief(world, evidence, from, recent) }
     expect calls.outgoing_calls("GET /students/ann/attempts").size
-      == model.expected_pages(world, evidence, from)
+      == model.expected_pages(world, evidence, from, recent)
   })
 }
 
@@ -680,6 +685,11 @@ test "the brief is the same if the attempted list lags behind all of the recent 
   with_world(world, () => {
     expect run_command("ann") == CommandResult { stdout: model.expected_brief(world) }
   })
+}
+
+test "with any --days, the brief is the model's" (seed: u32, recent: FewDays, from: FewDays?) {
+  set_time_limit(120s)
+  expect_models_brief(worlds.wide_world(seed), from: from.map(ago => days_ago(ago)), recent: recent)
 }
 
 fn days_ago(count: Int) -> time.Date { time.date(now() - days(count)) }

@@ -16,6 +16,7 @@ data Mark {
   id: Text,
   exercise: Exercise?,  // none if the curriculum doesn't know it
   at: Moment,
+  is_recent: Bool,
   credit: Int,
   answer: Text,
   answered_at: Moment,
@@ -23,10 +24,10 @@ data Mark {
   latest_hint: Int?,  // its position among all of the attempts
 }
 
-// The command starts at 09:00, and the recent period at midnight 14 days before.
-fn Mark.is_recent(self) -> Bool { now() - @at <= 345h }
+// How long ago the day began that was this many days ago. The command starts at 09:00.
+fn to_midnight(days: Int) -> Duration { 24h * days + 9h }
 
-fn Mark.is_recent_mistake(self) -> Bool { @is_recent() and @exercise is not none and @credit == 0 }
+fn Mark.is_recent_mistake(self) -> Bool { @is_recent and @exercise is not none and @credit == 0 }
 
 fn Mark.skills(self) -> List<SkillId> { @exercise?.skills else [] }
 
@@ -36,7 +37,7 @@ fn kept(world: World, from: time.Date?) -> List<Attempt> {
 }
 
 // There's one for each graded exercise, newest first.
-fn marks_of(world: World, from: time.Date?) -> List<Mark> {
+fn marks_of(world: World, from: time.Date?, days: Int) -> List<Mark> {
   graded = kept(world, from).filter(attempt => last_grade(attempt) != :void)
   Set.of(graded.map(attempt => attempt.exercise)).map(id => {
     tries = graded.filter(attempt => attempt.exercise == id)
@@ -53,6 +54,7 @@ fn marks_of(world: World, from: time.Date?) -> List<Mark> {
       id,
       exercise: world.exercise(id),
       at: tries[0].at,
+      is_recent: now() - tries[0].at <= to_midnight(days),
       credit: if miss is not none { 0 } else if hint is not none { 50 } else { 100 },
       answer: miss?.answer else "",
       answered_at: miss?.at else tries[0].at,
@@ -64,7 +66,7 @@ fn marks_of(world: World, from: time.Date?) -> List<Mark> {
 
 fn counts_for(mark: Mark, skill: Skill) -> Bool {
   is_listed = skill.exercises.any(exercise => exercise.id == mark.id)
-  if not mark.is_recent() { return is_listed }
+  if not mark.is_recent { return is_listed }
   mark.exercise is not none and (is_listed or mark.skills().has(skill.id))
 }
 
@@ -103,7 +105,7 @@ fn verdict_on(
   unseen = skill.exercises.filter(
     exercise => world.attempts.all(attempt => attempt.exercise != exercise.id)
   )
-  recent = own.filter(mark => mark.is_recent())
+  recent = own.filter(mark => mark.is_recent)
   seems_weak = own.size >= 3 and own[..3].sum(mark => mark.credit) < 180
   has_second_look = seems_weak and recent.size < 3 and recent.map(mark => mark.credit) != [0, 0]
   wanted = if has_second_look { evidence } else { 3 }
@@ -139,14 +141,19 @@ fn suspects_of(world: World, marks: [Mark], evidence: Int) -> List<Verdict> {
 // ## The pages
 
 // How many pages of attempts have to be fetched.
-pub fn expected_pages(world: World, evidence: Int = 10, from: time.Date? = none) -> Int {
-  marks = marks_of(world, from)
+pub fn expected_pages(
+  world: World,
+  evidence: Int = 10,
+  from: time.Date? = none,
+  days: Int = 14,
+) -> Int {
+  marks = marks_of(world, from, days)
   tries = kept(world, from)
 
   // It takes one attempt from before a stretch of time to show that the stretch is whole.
-  var needed = tries.count(attempt => now() - attempt.at <= 345h + 12h) + 1
+  var needed = tries.count(attempt => now() - attempt.at <= to_midnight(days) + 12h) + 1
   for mark in marks {
-    if mark.is_recent() {
+    if mark.is_recent {
       needed = max(needed, attempts_to_settle(mark, world, tries.size))
     }
   }
@@ -156,9 +163,10 @@ pub fn expected_pages(world: World, evidence: Int = 10, from: time.Date? = none)
       needed = max(needed, attempts_to_settle(mark, world, tries.size))
     }
 
-    // The attempted list can't vouch for the last 14 days, whether or not they're set aside.
+    // The attempted list can't vouch for the last 14 days, whatever the options.
     if not verdict.unseen.is_empty() {
-      needed = max(needed, world.attempts.count(attempt => now() - attempt.at <= 345h) + 1)
+      needed =
+        max(needed, world.attempts.count(attempt => now() - attempt.at <= to_midnight(14)) + 1)
     }
 
     // Only the end of the history shows that all of an exercise's tries were voided.
@@ -184,15 +192,21 @@ fn attempts_to_settle(mark: Mark, world: World, kept_count: Int) -> Int {
 
 // ## The brief
 
-pub fn expected_brief(world: World, evidence: Int = 10, from: time.Date? = none) -> Text {
-  marks = marks_of(world, from)
-  recent = marks.filter(mark => mark.is_recent())
+pub fn expected_brief(
+  world: World,
+  evidence: Int = 10,
+  from: time.Date? = none,
+  days: Int = 14,
+) -> Text {
+  marks = marks_of(world, from, days)
+  recent = marks.filter(mark => mark.is_recent)
   known = recent.filter(mark => mark.exercise is not none)
   unknown = recent.filter(mark => mark.exercise is none).map(mark => mark.id)
   mistakes = marks.filter(mark => mark.is_recent_mistake())
 
-  since = max("2027-02-15", from.map(day => "{day}") else "")
-  advice = if since == "2027-02-15" { " To look further back, raise --days." } else { "" }
+  usual = "{time.date(now() - to_midnight(days))}"
+  since = max(usual, from.map(day => "{day}") else "")
+  advice = if since == usual { " To look further back, raise --days." } else { "" }
 
   var text = "Lesson brief for ann\n"
   text += if recent.is_empty() {
@@ -248,7 +262,7 @@ fn gap_details(gap: Verdict, weak: [Verdict]) -> Text {
   count = gap.counted.size.with_noun("exercise")
   built_on_it = weak.filter(other => other.is_built_on(gap))
   later_mistakes = gap.explained.filter(mark => not mark.skills().has(gap.skill.id))
-  warning = if gap.counted.any(mark => mark.is_recent()) {
+  warning = if gap.counted.any(mark => mark.is_recent) {
     ""
   } else {
     "  Last practiced on {time.date(gap.counted[0].at)}, so check it before you teach it.\n"

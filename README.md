@@ -130,7 +130,7 @@ below rests on these jobs, which are only tested:
 **Paging.** These are proved:
 - Paging stops before the last page only when no older attempts could change the recent work, or the
   evidence that any skill is judged on. For the skills, this assumes that the attempted list has all
-  of the work from before the recent period. Nothing checks that.
+  of the work that's neither recent nor from the last 14 days. Nothing checks that.
 - Once the recent work is read, a page is fetched for evidence only when a skill needs it. A skill with
   3 recent exercises never does. One with 3 in all needs more only for a second look, or to reach the
   start of a sitting.

@@ -301,7 +301,7 @@ pub spec fn is_settled(
 }
 
 // Once paging stops for a skill, no older attempts can change its evidence or its verdict.
-// - It believes that the attempted list has every exercise that's still to be found.
+// - It believes that the attempted list has all of the work before `listed_before`.
 pub proof fn settled_is_final(
   skill: Skill,
   past: History,
@@ -309,9 +309,12 @@ pub proof fn settled_is_final(
   since: Moment,
   look_size: Int,
   attempted: Set<ExerciseId>,
+  listed_before: Moment,
 ) {
   require past.has_recent_work(since), is_settled(skill, past, since, look_size, attempted)
-  require further.continues(past), further.is_old_work_in(attempted, since)
+  require further.continues(past), further.is_old_work_in(attempted, listed_before)
+  require past.has_attempts_since(listed_before)
+    or every exercise in skill.exercises { attempted.has(exercise.id) }
 
   claim judged_on(skill, further, since, look_size) == judged_on(skill, past, since, look_size)
   claim standing_of(skill, further, since, look_size) == standing_of(skill, past, since, look_size)

@@ -13,7 +13,7 @@ pub fn gather(source: Practice, course: Curriculum, period: Period, look_size: L
   // evidence (see history.recent_work_is_final and assessment.settled_is_final).
   claim if succeeds and not result.has_last_page {
     result.past.has_recent_work(period.since)
-      and if result.past.is_old_work_in(result.attempted, period.since) {
+      and if result.past.is_old_work_in(result.attempted, period.listed_before) {
         every _, skill in result.skills {
           is_settled(skill, result.past, period.since, look_size, result.attempted)
         }
@@ -73,7 +73,7 @@ pub fn gather(source: Practice, course: Curriculum, period: Period, look_size: L
 
   attempted = source.attempted()
   cover_list_lag(edit feed, source, suspects, period, attempted)
-  page_back(edit feed, source, suspects, since, look_size, attempted)
+  page_back(edit feed, source, suspects, period, look_size, attempted)
 
   Survey {
     period,
@@ -139,16 +139,23 @@ fn page_back(
   edit feed: Feed,
   source: Practice,
   suspects: Map<SkillId, Skill>,
-  since: Moment,
+  period: Period,
   look_size: LookSize,
   attempted: Set<ExerciseId>,
 ) {
-  proved require feed.is_finished() or feed.past.has_recent_work(since)
-  claim if succeeds {
-    has_enough(feed, suspects.values(), since, look_size, attempted)
+  proved require feed.is_finished() or feed.past.has_recent_work(period.since)
+  proved require if may_suggest(suspects, attempted) {
+    feed.is_finished() or feed.past.has_attempts_since(period.listed_before)
   }
 
-  claim if succeeds { feed.past.recent(since) == (old feed.past).recent(since) }
+  claim if succeeds {
+    has_enough(feed, suspects.values(), period, look_size, attempted)
+  }
+
+  claim if succeeds {
+    feed.past.recent(period.since) == (old feed.past).recent(period.since)
+  }
+
   claim if succeeds { feed.past.continues(old feed.past) }
   claim if (old feed).is_finished() { feed.is_finished() }
   claim if succeeds { practice.Pager.read never failed }
@@ -156,8 +163,9 @@ fn page_back(
   // An older page is fetched only when a skill has just asked for it.
   claim before practice.Pager.read(_, _) { last needs_older_attempts returned true }
 
+  since = period.since
   for at in 0..suspects.size {
-    invariant has_enough(feed, suspects.values()[..at], since, look_size, attempted)
+    invariant has_enough(feed, suspects.values()[..at], period, look_size, attempted)
     invariant feed.past.recent(since) == (old feed.past).recent(since)
     invariant feed.past.continues(old feed.past)
     invariant if (old feed).is_finished() { feed.is_finished() }
@@ -173,11 +181,13 @@ fn page_back(
 
     // Reading on for this skill doesn't unsettle the earlier ones.
     prove every earlier in suspects.values()[..at] {
-      if not feed.is_finished() and feed.past.is_old_work_in(attempted, since) {
+      if not feed.is_finished() and feed.past.is_old_work_in(attempted, period.listed_before) {
         is_settled(earlier, feed.past, since, look_size, attempted)
       }
     } by {
-      settled_is_final(earlier, before, feed.past, since, look_size, attempted)
+      settled_is_final(
+        earlier, before, feed.past, since, look_size, attempted, period.listed_before,
+      )
     }
   }
 }
@@ -185,14 +195,16 @@ fn page_back(
 spec fn has_enough(
   feed: Feed,
   skills: [Skill],
-  since: Moment,
+  period: Period,
   look_size: Int,
   attempted: Set<ExerciseId>,
 ) -> Bool {
   feed.is_finished()
-    or (feed.past.has_recent_work(since)
-      and if feed.past.is_old_work_in(attempted, since) {
-        every skill in skills { is_settled(skill, feed.past, since, look_size, attempted) }
+    or (feed.past.has_recent_work(period.since)
+      and if feed.past.is_old_work_in(attempted, period.listed_before) {
+        every skill in skills {
+          is_settled(skill, feed.past, period.since, look_size, attempted)
+        }
       })
 }
 

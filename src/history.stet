@@ -175,10 +175,9 @@ pub fn History.recent(self, since: Moment) -> List<Evidence> {
 
 // ## What reading further can change
 
-// Paging relies on this of the list of attempted exercises. The list may lag behind the recent
-// work.
-pub spec fn History.is_old_work_in(self, attempted: Set<ExerciseId>, since: Moment) -> Bool {
-  every id, piece in @evidence { piece.last_tried >= since or attempted.has(id) }
+// Paging relies on this of the list of attempted exercises. The list may lag behind later work.
+pub spec fn History.is_old_work_in(self, attempted: Set<ExerciseId>, before: Moment) -> Bool {
+  every id, piece in @evidence { piece.last_tried >= before or attempted.has(id) }
 }
 
 // Each piece keeps its place and its date, one whose sitting was whole doesn't change at all, and

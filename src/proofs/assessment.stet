@@ -33,6 +33,18 @@ proof fn larger_look_extends(skill: Skill, pieces: [Evidence], since: Moment, en
   }
 }
 
+// All that reading further finds for this skill is on the attempted list.
+spec fn finds_only_attempted(
+  skill: Skill,
+  past: History,
+  further: History,
+  attempted: Set<ExerciseId>,
+) -> Bool {
+  every at, piece in further.evidence.values() {
+    if at >= past.evidence.size and skill.lists(piece.exercise) { attempted.has(piece.exercise) }
+  }
+}
+
 proof fn whole_look_is_final(
   skill: Skill,
   past: History,
@@ -42,7 +54,7 @@ proof fn whole_look_is_final(
   attempted: Set<ExerciseId>,
 ) {
   require past.has_recent_work(since), is_whole_look(skill, past, since, enough, attempted)
-  require further.continues(past), further.is_old_work_in(attempted, since)
+  require further.continues(past), finds_only_attempted(skill, past, further, attempted)
 
   claim counted(skill, further.evidence.values(), since, enough)
     == counted(skill, past.evidence.values(), since, enough)
@@ -61,7 +73,7 @@ proof fn whole_up_to(
   count: Int,
 ) {
   require past.has_recent_work(since), is_whole_look(skill, past, since, enough, attempted)
-  require further.continues(past), further.is_old_work_in(attempted, since)
+  require further.continues(past), finds_only_attempted(skill, past, further, attempted)
   require 0 <= count <= further.evidence.size
 
   claim counted(skill, further.evidence.values()[..count], since, enough)

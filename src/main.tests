@@ -595,6 +595,46 @@ test "whatever the options, a list that lags changes nothing, and no such work i
   })
 }
 
+// ## A wrong clock
+
+fn missed_this_week() -> List<Attempt> {
+  List.filled_by(3, at => tried_at("l{4 + at}", "2027-01-0{7 - at}T15:00:00", :wrong))
+}
+
+fn solved_in_2035() -> List<Attempt> {
+  [
+    tried_at("l4", "2035-01-03T00:00:00", :correct),
+    tried_at("l5", "2035-01-02T00:00:00", :correct),
+    tried_at("f1", "2035-01-01T00:00:00", :correct),
+  ]
+}
+
+test "tries from the far future hide no mistake, are named, and still count as attempted" {
+  world = World {
+    ..on_january_8(solved_in_2035() + missed_this_week()),
+    list_lag: each(0s, days(14)),
+  }
+
+  printed = run_on(world).brief
+  expect printed.starts_with("""
+    Lesson brief for ann
+    Since 2026-12-25: 3 exercises (3 missed, 0 hinted, 0 unaided).
+    Tries dated in the future aren't counted: l4, l5, f1
+
+    Likely gap 1: Limits
+      Scored 0% on 3 exercises
+    """)
+  expect printed.contains("  Factoring: 0 exercises,")
+  expect suggested(printed) == ["l1", "l2", "l3", "f2"]
+  expect not run_on(world, "ann --from 2999-01-01").brief.contains("future")
+}
+
+test "a try that's less than a day ahead counts" {
+  tomorrow = tried_at("l4", "2027-01-09T14:00:00", :correct)
+  printed = run_on(on_january_8([tomorrow] + missed_this_week())).brief
+  expect printed.contains("Limits\n  Scored 33% on 3 exercises") and not printed.contains("future")
+}
+
 // ## Against the model
 
 fn expect_models_brief(

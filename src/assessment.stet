@@ -172,6 +172,11 @@ pub fn assess(skill: Skill, past: History, since: Moment, look_size: LookSize) -
     every _, piece in result.evidence { piece.last_tried >= start and piece.answered_at >= start }
   }
 
+  // Neither counts a try that's dated too far ahead.
+  claim every _, piece in result.evidence {
+    piece.last_tried <= past.horizon and piece.answered_at <= past.horizon
+  }
+
   // A second look can clear a skill, but never makes one weak or untested.
   spec at_first = standing_on(first_look(skill, past, since))
   claim result.standing == at_first or (at_first == :weak and result.standing == :cleared)

@@ -16,6 +16,10 @@ pub data World {
   broken_page: Int? = none,  // where a page of attempts starts that always fails
 }
 
+pub fn World.with_attempts(self, take more: List<Attempt>) -> World {
+  World { ..self, attempts: (more + @attempts).sorted_by(attempt => @now - attempt.at) }
+}
+
 pub shared type Services { pub world: World = World {} }
 
 pub fn Services.load(edit self, take world: World) { @world = world }

@@ -43,7 +43,9 @@ pub fn gather(source: Practice, course: Curriculum, period: Period, look_size: L
     result.period == period and result.look_size == look_size and result.is_complete()
   }
 
-  claim if succeeds { result.past.fresh_start == period.fresh_start }
+  claim if succeeds {
+    result.past.fresh_start == period.fresh_start and result.past.horizon == period.horizon
+  }
 
   // If an exercise could be suggested, all of the work that the attempted list may lack was read.
   claim if succeeds and not result.has_last_page and may_suggest(result.skills, result.attempted) {
@@ -63,7 +65,7 @@ pub fn gather(source: Practice, course: Curriculum, period: Period, look_size: L
   }
 
   since = period.since
-  var feed = Feed(period.fresh_start)
+  var feed = Feed(period.horizon, period.fresh_start)
   feed.read_while(source, past => not past.has_recent_work(since))
 
   (recent, unmapped) = look_up(course, feed.past.recent(since))

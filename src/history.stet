@@ -24,6 +24,7 @@ spec fn Evidence.is_from(self, attempt: Attempt) -> Bool {
 }
 
 pub type History {
+  pub readonly horizon: Moment,       // the tries that are dated after this don't count
   pub readonly fresh_start: Moment?,  // the attempts before this are set aside
   pub readonly evidence: Map<ExerciseId, Evidence> = Map(),
   pub readonly seen: Set<ExerciseId> = Set(),  // includes voided and set-aside exercises
@@ -36,6 +37,10 @@ pub type History {
   claim if @fresh_start is some(start) {
     every _, piece in @evidence { piece.last_tried >= start and piece.answered_at >= start }
   }
+  // Nor does any come from a try that's dated too far ahead.
+  claim every _, piece in @evidence {
+    piece.last_tried <= @horizon and piece.answered_at <= @horizon
+  }
 
 pub spec fn is_newest_first(pieces: [Evidence]) -> Bool {
   every older in 0..pieces.size {
@@ -45,7 +50,9 @@ pub spec fn is_newest_first(pieces: [Evidence]) -> Bool {
 
 pub data OutOfOrder {}
 
-pub fn History.new(fresh_start: Moment? = none) -> History { History { fresh_start } }
+pub fn History.new(horizon: Moment, fresh_start: Moment? = none) -> History {
+  History { horizon, fresh_start }
+}
 
 fn History.sets_aside(self, time: Moment) -> Bool { @fresh_start is some(start) and time < start }
 
@@ -183,7 +190,7 @@ pub spec fn History.is_old_work_in(self, attempted: Set<ExerciseId>, before: Mom
 // Each piece keeps its place and its date, one whose sitting was whole doesn't change at all, and
 // any new piece is at least as old as all that had been read.
 pub spec fn History.continues(self, start: History) -> Bool {
-  if @fresh_start != start.fresh_start { return false }
+  if @fresh_start != start.fresh_start or @horizon != start.horizon { return false }
 
   oldest = start.read_back_to else return true
   had = start.evidence.values()

@@ -46,7 +46,7 @@ test "attempts may tie, but not get newer" {
 }
 
 test "a sitting isn't whole until something before its start has been read" {
-  expect not History().has_sittings_since(now())
+  expect not history_of([]).has_sittings_since(now())
   expect not history_of([tried("a", 12h, :wrong)]).has_sittings_since(now())
   expect history_of([tried("a", 12h + 1s, :void)]).has_sittings_since(now())
 }

@@ -635,6 +635,23 @@ test "a try that's less than a day ahead counts" {
   expect printed.contains("Limits\n  Scored 33% on 3 exercises") and not printed.contains("future")
 }
 
+// This compares the command with itself, so it shares no mistake with the model.
+test "tries that are more than a day ahead give the same brief as if they were voided" (
+  seed: u32,
+  days_ahead: Days,
+) {
+  set_time_limit(120s)
+  world = worlds.wide_world(seed)
+  at = now() + days(days_ahead) + 1m
+  misdated = world.attempts.last_items(20).map(made => Attempt { ..made, at })
+  voided = misdated.map(made => Attempt { ..made, grade: :void, regrades: [] })
+  with_world(world.with_attempts(voided), () => {
+    printed = run_command("ann").stdout
+    Peers.load(world.with_attempts(misdated))
+    expect run_command("ann") == CommandResult { stdout: printed }
+  })
+}
+
 // ## Against the model
 
 fn expect_models_brief(

@@ -1,3 +1,5 @@
+import ./samples { now }
+
 fn ann() -> Practice {
   Practice { api: service.client("https://practice.example", none), student: "ann" }
 }
@@ -36,7 +38,7 @@ test "pages that go round in a circle are refused" {
 }
 
 test "attempts are read only while they're needed, and reading can resume" {
-  var http = serving([page_of("a", 20), page_of("b", 19), page_of("c", 18)]), feed = Feed()
+  var http = serving([page_of("a", 20), page_of("b", 19), page_of("c", 18)]), feed = Feed(now())
   with Http = edit http {
     feed.read_while(ann(), past => not past.seen.has("a"))
     feed.read_while(ann(), past => not past.seen.has("b"))
@@ -47,7 +49,7 @@ test "attempts are read only while they're needed, and reading can resume" {
 }
 
 test "attempts that get newer are refused" {
-  var feed = Feed()
+  var feed = Feed(now())
   with Http = serving([page_of("a", 19), page_of("b", 20)]) {
     expect feed.read_while(ann(), _ => true) fails ServiceFailure {
       message: "can't get the attempts of ann from the practice service: they aren't listed newest first",

@@ -15,7 +15,7 @@ pub fn tried(exercise: Str, ago: Duration, grade: Grade, hints: Size = 0) -> Att
 }
 
 pub fn history_of(newest_first: [Attempt], fresh_start: Moment? = none) -> History {
-  var past = History(fresh_start)
+  var past = History(now() + 24h, fresh_start)
   for attempt in newest_first {
     past.add(attempt) catch _ { panic("the sample is out of order") }
   }

@@ -28,6 +28,7 @@
 15. The "Since" line covers all of the day that it prints.
 16. I'm never told to set an exercise that was attempted in the last 14 days, whatever the options, the
     page size or the attempted list.
+17. A try that's dated more than 24 hours ahead never counts for or against a skill.
 
 ## Other rules
 - The services' forms are those in README.md. So are the numbers: recent is 14 days, a skill needs 3
@@ -81,7 +82,9 @@
   aren't looked up, so they count just for the skills that list them.
 - An example shows the day of its answer. A "since" date goes by each exercise's latest graded try, so
   an example can be from the day before.
-- An attempt that's dated in the future is recent. Dates are printed in UTC, and percentages round down.
+- "Tries dated in the future aren't counted" ends the summary, if there are any that `--from` doesn't
+  set aside. It names each exercise once, whatever its grade, in the service's order.
+- Dates are printed in UTC, and percentages round down.
 - A call gets up to 3 tries of 10 seconds each, and fetching gives up after the tutor's 5 minutes.
   A response of more than 16 MiB is a failure.
 - `--days` is at most 36,500.

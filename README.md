@@ -51,6 +51,8 @@ answers 404, so check `CURRICULUM_URL` if you see it.
 - **A right answer earns** 100%, or 50% after a hint in the same sitting. The latest regrade replaces
   the first grade. A voided try isn't evidence, but its hints still count against later answers, and
   its exercise still counts as attempted.
+- **A try from a wrong clock,** dated more than 24 hours after the run began, is like a voided one, and
+  the summary names its exercise. That goes by the try's date, and never a regrade's.
 - **A skill is judged** on all of its recent exercises. If there are fewer than 3, the command pages
   back for older ones to make up the number. With fewer than 3 in all it's untested. Otherwise it's
   weak below 60%.
@@ -116,7 +118,8 @@ below rests on these jobs, which are only tested:
 - An exercise counts by the worst graded try of its last sitting, with that try's answer and date.
 - The fresh start sets aside just the attempts that were made before it. An exercise with no graded try
   since then counts for no skill, even in a second look.
-- The recent period begins at the fresh start, if that's later than it would otherwise begin.
+- The recent period begins at 00:00 UTC on its first day, which is the fresh start if that's later.
+- A try that's dated more than 24 hours ahead counts for no skill, even in a second look.
 - A right answer earns less after a hint in its sitting, even one on a voided or set-aside try.
 - A skill is judged on all of the recent work on its exercises, and on its newest older work only to
   make up 3, or the size of a second look. It's untested exactly when that's fewer than 3, and

@@ -46,6 +46,13 @@ fn summary(known: Survey) -> List<Text> {
     )
   }
 
+  misdated = known.past.misdated.keys()
+  if not misdated.is_empty() {
+    lines.push(
+      "Tries dated in the future aren't counted: {short_list(misdated, id => excerpt(id))}"
+    )
+  }
+
   lines
 }
 

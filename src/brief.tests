@@ -142,7 +142,10 @@ fn padded_brief(padding: Str) -> Text {
     }),
   })
 
-  tries = ids[..5].flat_map(id => marked(id, "xxx")) + marked("f", "x") + marked("g", "x++")
+  tries = [tried("g6", days(-2), :wrong)]
+    + ids[..5].flat_map(id => marked(id, "xxx"))
+    + marked("f", "x")
+    + marked("g", "x++")
   padded = tries.map(made => Attempt {
     ..made,
     exercise: "{made.exercise}{padding}",

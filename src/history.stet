@@ -27,7 +27,8 @@ pub type History {
   pub readonly horizon: Moment,       // the tries that are dated after this don't count
   pub readonly fresh_start: Moment?,  // the attempts before this are set aside
   pub readonly evidence: Map<ExerciseId, Evidence> = Map(),
-  pub readonly seen: Set<ExerciseId> = Set(),  // includes voided and set-aside exercises
+  pub readonly seen: Set<ExerciseId> = Set(),      // includes voided and set-aside exercises
+  pub readonly misdated: Set<ExerciseId> = Set(),  // those with a try past the horizon
   read_back_to: Moment? = none,
 }
   claim every id, piece in @evidence { piece.exercise == id and @seen.has(id) }
@@ -56,21 +57,29 @@ pub fn History.new(horizon: Moment, fresh_start: Moment? = none) -> History {
 
 fn History.sets_aside(self, time: Moment) -> Bool { @fresh_start is some(start) and time < start }
 
-// A try that's set aside has no outcome, just like a voided one.
+// A try that's set aside or past the horizon has no outcome, just like a voided one.
 fn History.outcome_of(self, attempt: Attempt) -> Outcome? {
-  claim if @fresh_start is some(start) and attempt.at < start {
+  claim if attempt.at > @horizon or (@fresh_start is some(start) and attempt.at < start) {
     result is none
   } else {
     result == attempt.outcome()
   }
 
-  if @sets_aside(attempt.at) { none } else { attempt.outcome() }
+  if attempt.at > @horizon or @sets_aside(attempt.at) { none } else { attempt.outcome() }
 }
 
 // Attempts have to be added newest first.
 pub fn History.add(edit self, attempt: Attempt) {
   claim fails == (old @read_back_to is some(oldest) and attempt.at > oldest)
   claim if succeeds { @seen.has(attempt.exercise) }
+
+  // A try that's past the horizon is noted whatever its grade, unless it's set aside.
+  claim if succeeds {
+    is_misdated = attempt.at > @horizon and not @sets_aside(attempt.at)
+    every id: ExerciseId {
+      @misdated.has(id) == ((old @misdated).has(id) or (is_misdated and id == attempt.exercise))
+    }
+  }
 
   // Only the first graded try at an exercise adds a piece of evidence.
   claim if succeeds {
@@ -91,7 +100,7 @@ pub fn History.add(edit self, attempt: Attempt) {
     }
   }
 
-  // A voided or set-aside try does no more than add its hints, and no try affects another exercise.
+  // A try with no outcome does no more than add its hints, and no try affects another exercise.
   claim every id, was in old @evidence {
     if id != attempt.exercise or @outcome_of(attempt) is none {
       is_helped = id == attempt.exercise
@@ -119,6 +128,7 @@ pub fn History.add(edit self, attempt: Attempt) {
   if @read_back_to is some(oldest) and attempt.at > oldest { fail OutOfOrder {} }
   @read_back_to = attempt.at
   @seen.add(attempt.exercise)
+  if attempt.at > @horizon and not @sets_aside(attempt.at) { @misdated.add(attempt.exercise) }
 
   Attempt { exercise, at, answer, hints, .. } = attempt
   outcome = @outcome_of(attempt) else {

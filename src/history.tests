@@ -51,13 +51,29 @@ test "a sitting isn't whole until something before its start has been read" {
   expect history_of([tried("a", 12h + 1s, :void)]).has_sittings_since(now())
 }
 
-test "recent work includes the very start of the period, and dates in the future" {
+test "recent work includes the very start of the period, and dates up to a day ahead" {
   past = history_of([
-    tried("future", days(-9999), :wrong),
+    tried("misdated", each(days(-9999), days(-1) - 1us), :wrong),
+    tried("future", days(-1), :wrong),
     tried("edge", days(14), :wrong),
     tried("old", days(14) + 1s, :wrong),
   ])
   expect past.recent(now() - days(14)).map(piece => piece.exercise) == ["future", "edge"]
+}
+
+test "a try is misdated by its own date, and never by a regrade's" {
+  past = history_of([
+    Attempt {
+      ..tried("a", days(-2), :wrong),
+      regrades: [attempts.Regrade { at: now(), grade: :correct }],
+    },
+    Attempt {
+      ..tried("b", 1h, :wrong),
+      regrades: [attempts.Regrade { at: now() + days(9999), grade: :correct }],
+    },
+  ])
+  expect past.misdated.keys() == ["a"]
+  expect past.evidence.keys() == ["b"] and past.evidence["b"].outcome == :unaided
 }
 
 // ## A fresh start

@@ -629,6 +629,18 @@ test "tries from the far future hide no mistake, are named, and still count as a
   expect not run_on(world, "ann --from 2999-01-01").brief.contains("future")
 }
 
+test "they're named last in the summary, each once, whatever the grade" {
+  misdated =
+    "f9 f2 f9 gone f3 f4 f5 f6".words().map(id => tried_at(id, "2035-01-01T00:00:00", :void))
+  world = World { ..on_january_8(misdated + missed_this_week()), unknown: ["l4"] }
+  expect run_on(world, "ann --from 2027-01-01").brief.lines()[2..6] == [
+    "Work before 2027-01-01 is set aside.",
+    "Left out, because they aren't in the curriculum: l4",
+    "Tries dated in the future aren't counted: f9, f2, gone, f3, f4, f5 and 1 more",
+    "",
+  ]
+}
+
 test "a try that's less than a day ahead counts" {
   tomorrow = tried_at("l4", "2027-01-09T14:00:00", :correct)
   printed = run_on(on_january_8([tomorrow] + missed_this_week())).brief
@@ -798,6 +810,13 @@ test "the brief is the same however the work before a fresh start was graded" {
       expect run_command("ann --from {from}") == CommandResult { stdout: printed }
     }
   })
+}
+
+// A fresh start in two days sets aside some of the tries that are too far ahead.
+test "where a clock was wrong, the brief is the model's" (seed: u32, has_fresh_start: Bool) {
+  set_time_limit(120s)
+  from: time.Date? = if has_fresh_start { days_ago(-2) } else { none }
+  expect_models_brief(worlds.misdated_world(seed), from: from)
 }
 
 // This asks the service's own records, and not the model, which could share a mistake.

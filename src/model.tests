@@ -12,6 +12,8 @@ fn last_grade(attempt: Attempt) -> Grade {
   attempt.regrades.sorted_by(regrade => regrade.at).last()?.grade else attempt.grade
 }
 
+fn is_misdated(attempt: Attempt) -> Bool { attempt.at - now() > 24h }
+
 data Mark {
   id: Text,
   exercise: Exercise?,  // none if the curriculum doesn't know it
@@ -38,7 +40,8 @@ fn kept(world: World, from: time.Date?) -> List<Attempt> {
 
 // There's one for each graded exercise, newest first.
 fn marks_of(world: World, from: time.Date?, days: Int) -> List<Mark> {
-  graded = kept(world, from).filter(attempt => last_grade(attempt) != :void)
+  graded =
+    kept(world, from).filter(attempt => last_grade(attempt) != :void and not is_misdated(attempt))
   Set.of(graded.map(attempt => attempt.exercise)).map(id => {
     tries = graded.filter(attempt => attempt.exercise == id)
     sitting = tries.filter(attempt => tries[0].at - attempt.at <= 12h)
@@ -217,6 +220,8 @@ pub fn expected_brief(
 
   if from is some(day) { text += "Work before {day} is set aside.\n" }
   text += list_line("Left out, because they aren't in the curriculum", unknown)
+  misdated = Set.of(kept(world, from).filter(is_misdated).map(attempt => Text(attempt.exercise)))
+  text += list_line("Tries dated in the future aren't counted", misdated.keys())
   if mistakes.is_empty() { return text }
 
   text + findings(suspects_of(world, marks, evidence), mistakes)

@@ -104,6 +104,16 @@ pub fn stale_world(seed: u32) -> World {
   }
 }
 
+// Here some tries are repeated with a clock that's ahead, by up to a day or by more.
+pub fn misdated_world(seed: u32) -> World {
+  var rng = random.new(seed)
+  world = wide_world(seed)
+  repeated = one_of(edit rng, [5, 30])
+  world.with_attempts(world.attempts.filter(_ => chance(edit rng, repeated)).map(attempt => {
+    Attempt { ..attempt, at: now() + 1h * one_of(edit rng, [23, 24, 25, 40, 70_000]) }
+  }))
+}
+
 fn random_exercises(edit rng: Rng, ids: [SkillId], per_skill: Size) -> List<Exercise> {
   List.filled_by(ids.size * per_skill, at => {
     var needed: List<SkillId> = [ids[at / per_skill]]

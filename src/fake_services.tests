@@ -12,8 +12,9 @@ pub data World {
   unknown: List<ExerciseId> = [],  // exercises that can't be looked up, even if a skill lists them
   attempts: List<Attempt> = [],    // newest first
   page_size: Size = 2,
-  list_lag: Duration = 0s,   // how long an attempt takes to reach the list of attempted exercises
+  list_lag: Duration = 0s,  // how long an attempt takes to reach the list of attempted exercises
   broken_page: Int? = none,  // where a page of attempts starts that always fails
+  empty_answer: Text = `"answer":"",`,  // how an attempt's empty answer is sent
 }
 
 pub fn World.with_attempts(self, take more: List<Attempt>) -> World {
@@ -42,7 +43,8 @@ pub Services is Peers {
 
 fn World.practice(self, request: PeerRequest) -> Text? {
   match request.route {
-    ["GET", "students", "ann", "attempts"] => page(@attempts, @page_size, request)
+    ["GET", "students", "ann", "attempts"] =>
+      page(@attempts, @page_size, request)?.replace(`"answer":"",`, @empty_answer)
     ["GET", "students", "ann", "exercises"] => {
       listed = @attempts.filter(attempt => @list_lag == 0s or @now - attempt.at > @list_lag)
       page(Set.of(listed.map(attempt => attempt.exercise)).keys(), @page_size, request)

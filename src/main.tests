@@ -664,6 +664,29 @@ test "tries that are more than a day ahead give the same brief as if they were v
   })
 }
 
+// ## Skipped questions
+
+test "an old attempt with a null answer doesn't cost the brief" {
+  tries = missed_this_week() + [tried_at("l3", "2026-12-19T15:00:00", :correct)]
+  skipped = Attempt { ..tried_at("c1", "2025-08-26T15:00:00", :wrong), answer: "" }
+  world = World { ..on_january_8(tries + [skipped]), empty_answer: `"answer":null,` }
+  expect run_on(world).brief == run_on(on_january_8(tries)).brief
+}
+
+test "a null or missing answer is shown as an empty one" {
+  var tries = missed_this_week()
+  for at in 0..2 { tries[at].answer = "" }
+  world = World {
+    ..on_january_8(solved_in_2035() + tries),
+    empty_answer: each(`"answer":null,`, ""),
+  }
+
+  printed = run_on(world).brief
+  expect printed.contains("Likely gap 1: Limits\n  Scored 0% on 3 exercises")
+  expect printed.contains(`answered "" on 2027-01-07`)
+    and printed.contains(`answered "" on 2027-01-06`)
+}
+
 // ## Against the model
 
 fn expect_models_brief(

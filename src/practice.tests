@@ -1,4 +1,4 @@
-import ./samples { now }
+import ./samples { days, history_of, now, tried }
 
 fn ann() -> Practice {
   Practice { api: service.client("https://practice.example", none), student: "ann" }
@@ -53,6 +53,39 @@ test "attempts that get newer are refused" {
   with Http = serving([page_of("a", 19), page_of("b", 20)]) {
     expect feed.read_while(ann(), _ => true) fails ServiceFailure {
       message: "can't get the attempts of ann from the practice service: they aren't listed newest first",
+    }
+  }
+}
+
+table Field | valid: Str {
+  exercise  | `"a"`
+  at        | `"2027-02-20T10:00:00Z"`
+  answer    | `"2"`
+  grade     | `"wrong"`
+  hints     | "0"
+}
+
+// A page with one attempt, in which this field has another value, or is missing.
+fn page_with(changed: Field, value: Str?, grade: attempts.Grade) -> Text {
+  members = Field.all.filter_map(field => {
+    "\"{field.name}\": {if field == changed { try value } else { field.valid }}"
+  })
+
+  "\{\"items\": [\{{members.join(", ").replace("wrong", grade.name)}}]}"
+}
+
+test "of all the ways to spoil a field, only a null or missing answer is taken, and counts by its grade" {
+  field = each(Field.all)
+  value: Str? = each(none, "null", "-1", "true", "[]", `{}`)
+  grade = each(attempts.Grade.all)
+  var feed = Feed(now())
+  with Http = serving([page_with(field, value, grade)]) {
+    if field == :answer and (value is none or value == "null") {
+      feed.read_while(ann(), _ => true)
+      empty = Attempt { ..tried("a", days(9) - 1h, grade), answer: "" }
+      expect feed.past.evidence == history_of([empty]).evidence and feed.past.seen.has("a")
+    } else {
+      expect feed.read_while(ann(), _ => true) fails ServiceFailure { .. }
     }
   }
 }

@@ -86,7 +86,8 @@ The earlier work still matters in two ways:
 
 A page is `{"items": […], "next": "CURSOR"}`. The next one is at `?cursor=CURSOR`, and on the last
 one `next` is null or missing. In an attempt, a grade is `correct`, `wrong` or `void`, `hints` counts
-those shown before the answer, and `regrades` may be left out:
+those shown before the answer, and `regrades` may be left out. A null or missing `answer` is an empty
+one, which counts by its grade:
 
     {"exercise": "exp-1", "at": "2027-01-05T16:20:00Z", "answer": "x^-3", "grade": "wrong", "hints": 0,
      "regrades": [{"at": "2027-01-06T08:00:00Z", "grade": "correct"}]}

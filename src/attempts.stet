@@ -11,8 +11,8 @@ pub data Regrade { at: Moment, grade: Grade }
 pub data Attempt {
   exercise: ExerciseId,
   at: Moment,
-  answer: Text,
-  grade: Grade,  // as first given, before any regrade
+  answer: Text?,  // none if the question was skipped, which is like an empty answer
+  grade: Grade,   // as first given, before any regrade
   hints: Size,
   regrades: List<Regrade> = [],  // in any order
 }

@@ -20,7 +20,9 @@ pub fn Evidence.is_recent(self, since: Moment) -> Bool { @last_tried >= since }
 fn Evidence.reaches_back_to(self, time: Moment) -> Bool { time >= @last_tried - sitting }
 
 spec fn Evidence.is_from(self, attempt: Attempt) -> Bool {
-  attempt.outcome() == @outcome and attempt.answer == @answer and attempt.at == @answered_at
+  attempt.outcome() == @outcome
+    and (attempt.answer else "") == @answer
+    and attempt.at == @answered_at
 }
 
 pub type History {
@@ -130,7 +132,7 @@ pub fn History.add(edit self, attempt: Attempt) {
   @seen.add(attempt.exercise)
   if attempt.at > @horizon and not @sets_aside(attempt.at) { @misdated.add(attempt.exercise) }
 
-  Attempt { exercise, at, answer, hints, .. } = attempt
+  Attempt { exercise, at, hints, .. } = attempt
   outcome = @outcome_of(attempt) else {
     // This try isn't evidence, but its hints still helped with the answers that came after it.
     edit later = @evidence.get(exercise) else return
@@ -141,6 +143,7 @@ pub fn History.add(edit self, attempt: Attempt) {
     return
   }
 
+  answer = attempt.answer else ""
   edit piece = @evidence.get_or_insert(exercise, Evidence {
     exercise,
     last_tried: at,

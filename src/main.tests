@@ -848,7 +848,7 @@ test "each example is an answer that the student gave to that exercise, on that 
   world = worlds.wide_world(u32(each(0..seed_count)))
   records = world.attempts.map(attempt => {
     "[{attempt.exercise}] Solve {attempt.exercise}\n"
-      + "      answered \"{attempt.answer}\" on {time.date(attempt.at)}"
+      + "      answered \"{attempt.answer else ""}\" on {time.date(attempt.at)}"
   })
 
   with_world(world, () => {

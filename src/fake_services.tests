@@ -15,18 +15,39 @@ pub data World {
   list_lag: Duration = 0s,  // how long an attempt takes to reach the list of attempted exercises
   broken_page: Int? = none,  // where a page of attempts starts that always fails
   empty_answer: Text = `"answer":"",`,  // how an attempt's empty answer is sent
+  calls_a_second: Size? = none,  // each service answers 429 past this
+  retry_after: Int? = none,  // the seconds that such an answer asks for
 }
 
 pub fn World.with_attempts(self, take more: List<Attempt>) -> World {
   World { ..self, attempts: (more + @attempts).sorted_by(attempt => @now - attempt.at) }
 }
 
-pub shared type Services { pub world: World = World {} }
+pub shared data Services {
+  world: World = World {},
+  admitted: Map<Text, List<Moment>> = Map(),  // each service's calls in the last second
+}
+
+pub fn too_many_requests(retry_after: Int?) -> FakeResponse {
+  seconds = retry_after else return FakeResponse { status: 429 }
+  FakeResponse { status: 429, headers: [("Retry-After", "{seconds}")] }
+}
+
+fn Services.admits(edit self, request: PeerRequest) -> Bool {
+  limit = @world.calls_a_second else return true
+  edit times = @admitted.get_or_insert(request.peer, [])
+  times.retain(at => request.at - at < 1s)
+  if times.size >= limit { return false }
+
+  times.push(request.at)
+  true
+}
 
 pub fn Services.load(edit self, take world: World) { @world = world }
 
 pub Services is Peers {
   fn respond(edit self, request: PeerRequest) -> FakeResponse {
+    if not @admits(request) { return too_many_requests(@world.retry_after) }
     if request.route is [_, _, _, "attempts"] and page_start(request) == @world.broken_page {
       return FakeResponse { status: 500 }
     }

@@ -925,3 +925,26 @@ test "a missing setting is named" {
       == CommandResult { exit_code: 2, stderr: "lesson-brief: PRACTICE_URL isn't set\n" }
   })
 }
+
+// ## Rate limits
+
+test "a rate limit is waited out, and the brief is the same" {
+  factoring = List.filled_by(12, at => tried_at("f{at + 1}", "2027-01-04T15:00:00", :wrong))
+  world = on_january_8(missed_this_week() + factoring)
+  printed = run_on(World { ..world, calls_a_second: 5, retry_after: each(none, 1) }).brief
+  expect printed == run_on(world).brief
+  expect printed.contains("Likely gap 1: Factoring\n  Scored 0% on 12 exercises")
+  expect suggested(printed) == ["f13", "f14", "f15", "l1"]
+}
+
+test "one that never lifts is given up on within a minute, or at once if it asks for longer" {
+  (retry_after, least, most) = each(("", 50s, 61s), ("1", 50s, 61s), ("600", 0s, 1s))
+  peer = each("practice", "curriculum")
+  headers: List<(Text, Text)> = if retry_after == "" { [] } else { [("Retry-After", retry_after)] }
+  with_world(old_gap(), () => {
+    set_peer_behavior(peer, Behavior { response: :status(429), headers })
+    began = Clock.monotonic()
+    expect_refusal("ann", "from the {peer} service")
+    expect least <= Clock.monotonic() - began <= most
+  })
+}

@@ -17,7 +17,11 @@ pub data World {
   empty_answer: Text = `"answer":"",`,  // how an attempt's empty answer is sent
   calls_a_second: Size? = none,  // each service answers 429 past this
   retry_after: Int? = none,  // the seconds that such an answer asks for
+  trouble: Trouble? = none,
 }
+
+// The call whose path ends with this name gets these answers before it gets the right one.
+pub data Trouble { name: Text, answers: List<FakeResponse> }
 
 pub fn World.with_attempts(self, take more: List<Attempt>) -> World {
   World { ..self, attempts: (more + @attempts).sorted_by(attempt => @now - attempt.at) }
@@ -26,6 +30,7 @@ pub fn World.with_attempts(self, take more: List<Attempt>) -> World {
 pub shared data Services {
   world: World = World {},
   admitted: Map<Text, List<Moment>> = Map(),  // each service's calls in the last second
+  troubled_tries: List<Moment> = [],
 }
 
 pub fn too_many_requests(retry_after: Int?) -> FakeResponse {
@@ -47,6 +52,11 @@ pub fn Services.load(edit self, take world: World) { @world = world }
 
 pub Services is Peers {
   fn respond(edit self, request: PeerRequest) -> FakeResponse {
+    if @world.trouble is some(trouble) and request.route.last() == trouble.name {
+      @troubled_tries.push(request.at)
+      if trouble.answers.get(@troubled_tries.size - 1) is some(answer) { return answer }
+    }
+
     if not @admits(request) { return too_many_requests(@world.retry_after) }
     if request.route is [_, _, _, "attempts"] and page_start(request) == @world.broken_page {
       return FakeResponse { status: 500 }

@@ -1,11 +1,11 @@
 // These tests run the real main against fake services, on a simulated network and clock.
 import server/scenarios {
-  Behavior, CommandResult, Peers, checkpoint, peer_address, run_command, set_peer,
+  Behavior, CommandResult, FakeResponse, Peers, checkpoint, peer_address, run_command, set_peer,
   set_peer_behavior,
 }
 import time
 import ./attempts { Attempt, Regrade }
-import ./fake_services { Services, World }
+import ./fake_services { Services, Trouble, World, too_many_requests }
 import ./model
 import ./samples { days, exercise_on, marked, now, skill_of, tried }
 import ./skills { Skill, SkillId }
@@ -947,4 +947,62 @@ test "one that never lifts is given up on within a minute, or at once if it asks
     expect_refusal("ann", "from the {peer} service")
     expect least <= Clock.monotonic() - began <= most
   })
+}
+
+type Seconds = Int where 0 <= it <= 70
+type Times = Int where 1 <= it <= 12
+type Setback = limited(Times, retry_after: Seconds?) | broken | dropped | stalled
+
+fn Setback.answers(self) -> List<FakeResponse> {
+  match self {
+    :limited(times, retry_after) => List.filled(times, too_many_requests(retry_after))
+    :broken => [FakeResponse { status: 500 }]
+    :dropped => [FakeResponse { status: 0 }]
+    :stalled => [FakeResponse { status: 500, delay_ms: 11_000 }]
+  }
+}
+
+// How the path of each kind of call ends.
+type Call = attempts | exercises | b2 | a
+
+test "whatever a call meets, it's tried as often as the rules allow, and no sooner" (
+  call: Call,
+  setbacks: List<Setback>,
+) {
+  answers = setbacks.flat_map(setback => setback.answers())
+  world = World { ..old_gap(), page_size: 1000, trouble: Trouble { name: call.name, answers } }
+  with_world(world, () => {
+    run = run_command("ann")
+    times = Peers.troubled_tries
+    met = answers.first_items(times.size)
+    spent = times[times.size - 1] - times[0]
+    expect spent <= 60s
+
+    var last_pause = 0s
+    for at, answer in met.first_items(times.size - 1) {
+      pause = times[at + 1] - times[at]
+      expect pause >= asked_for(answer)
+      if answer == too_many_requests(none) {
+        expect pause > last_pause
+        last_pause = pause
+      }
+    }
+
+    other_failures = met.count(answer => answer.status != 429)
+    if times.size > answers.size {
+      expect other_failures < 3
+      expect run.exit_code == 0 and run.stdout == model.expected_brief(world)
+    } else {
+      // The command's own pauses are all under 6 seconds.
+      last = met[met.size - 1]
+      is_late = spent + 1ms * last.delay_ms + max(asked_for(last), 6s) > 59.9s
+      expect (other_failures == 3 and last.status != 429) or (other_failures < 3 and is_late)
+      expect run.exit_code == 1 and run.stdout == ""
+    }
+  })
+}
+
+fn asked_for(answer: FakeResponse) -> Duration {
+  (_, seconds) = answer.headers.first() else return 0s
+  1s * (seconds.to_int() else panic("the fake sends a number"))
 }

@@ -85,6 +85,9 @@
 - "Tries dated in the future aren't counted" ends the summary, if there are any that `--from` doesn't
   set aside. It names each exercise once, whatever its grade, in the service's order.
 - Dates are printed in UTC, and percentages round down.
-- A call gets up to 3 tries of 10 seconds each, and fetching gives up after the tutor's 5 minutes.
-  A response of more than 16 MiB is a failure.
+- A call gets up to 3 tries of 10 seconds each, not counting those that get a 429, and fetching gives up
+  after the tutor's 5 minutes. A response of more than 16 MiB is a failure.
+- The pause after a call's first 429 is a quarter of a second, and grows by that much each time, unless
+  `Retry-After` asks for more. Once a call has had a 429, its 60 seconds also limit the tries that
+  follow other failures.
 - `--days` is at most 36,500.

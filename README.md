@@ -40,6 +40,10 @@ For your own services, set `PRACTICE_URL` and `CURRICULUM_URL`, and run
 `PRACTICE_TOKEN` and `CURRICULUM_TOKEN`. It exits with 0 after a brief, 1 if a service failed, 2 for a
 wrong option or setting, and 3 if the brief couldn't be written.
 
+If a service answers 429, the call is tried again with growing pauses, and never sooner than a
+`Retry-After` asks. The command gives up when the next try would begin more than 60 seconds after the
+call's first. Other failures get 3 tries, and the whole run 5 minutes.
+
 If the curriculum knows none of the recent exercises, the brief has "0 exercises" and names them as
 left out, and the exit code is still 0. **A wrong curriculum address looks like that** when its server
 answers 404, so check `CURRICULUM_URL` if you see it.

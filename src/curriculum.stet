@@ -67,7 +67,7 @@ fn Curriculum.skills(self, ids: [SkillId]) -> List<Skill> {
 
 fn Curriculum.exercise(self, id: ExerciseId) -> Exercise? {
   wanted = "the exercise {id} from the curriculum service"
-  exercise = @api.get_json<Exercise>("/exercises/{id}") catch e {
+  exercise = service.get_json<Exercise>(@api, "/exercises/{id}") catch e {
     if e.cause is :missing { return none }
     fail service.failure(wanted, e.operator_message())
   }
@@ -84,7 +84,7 @@ fn Curriculum.skill(self, id: SkillId) -> Skill {
   claim if succeeds { result.id == id }
 
   wanted = "the skill {id} from the curriculum service"
-  skill = @api.get_json<Skill>("/skills/{id}") catch e {
+  skill = service.get_json<Skill>(@api, "/skills/{id}") catch e {
     fail service.failure(wanted, e.operator_message())
   }
 

@@ -1006,3 +1006,12 @@ fn asked_for(answer: FakeResponse) -> Duration {
   (_, seconds) = answer.headers.first() else return 0s
   1s * (seconds.to_int() else panic("the fake sends a number"))
 }
+
+test "waiting out rate limits still ends with the tutor's five minutes" {
+  world = World { ..world_of(filler(100, 1h)), calls_a_second: 1, retry_after: 45 }
+  with_world(world, () => {
+    began = Clock.monotonic()
+    expect_refusal("ann", "gave up after 5 minutes")
+    expect Clock.monotonic() - began < 5m + 1s
+  })
+}

@@ -27,7 +27,7 @@ fn Pager.read<T: Json + Owned>(edit self, source: Practice) -> List<T> {
   require @has_more
 
   path: Url = "/students/{source.student}/{@list}"
-  page = source.api.get_json<Page<T>>(path.add_query_param("cursor", @cursor)) catch e {
+  page = service.get_json<Page<T>>(source.api, path.add_query_param("cursor", @cursor)) catch e {
     fail source.failure(@list, e.operator_message())
   }
 

@@ -57,6 +57,19 @@ test "attempts that get newer are refused" {
   }
 }
 
+test "a page of more than 16 MiB is refused, even if what fits could be read" {
+  with Http = serving([`{"items": []}` + " ".repeat(16 << 20)]) {
+    reason = {
+      _ = ann().attempted()
+      ""
+    } catch ServiceFailure(e) {
+      e.message
+    }
+
+    expect reason.contains("too large")
+  }
+}
+
 table Field | valid: Str {
   exercise  | `"a"`
   at        | `"2027-02-20T10:00:00Z"`

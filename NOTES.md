@@ -89,5 +89,5 @@
   after the tutor's 5 minutes. A response of more than 16 MiB is a failure.
 - The pause after a call's first 429 is a quarter of a second, and grows by that much each time, unless
   `Retry-After` asks for more. Once a call has had a 429, its 60 seconds also limit the tries that
-  follow other failures.
+  follow other failures, and no new call begins until it has ended.
 - `--days` is at most 36,500.

@@ -1015,3 +1015,20 @@ test "waiting out rate limits still ends with the tutor's five minutes" {
     expect Clock.monotonic() - began < 5m + 1s
   })
 }
+
+// Eight calls are made at a time, and all of them together take well over a minute.
+test "a call that's waiting isn't crowded out by the calls that come after it" {
+  set_time_limit(120s)
+  (count, calls_a_second) = each((80, 1), (400, 5))
+  world = World {
+    skills: [topic("Factoring", count, [])],
+    attempts: marked("f", "x".repeat(count)),
+    page_size: 1000,
+    calls_a_second,
+    retry_after: each(none, 1),
+  }
+
+  with_world(world, () => {
+    expect run_command("ann") == CommandResult { stdout: model.expected_brief(world) }
+  })
+}

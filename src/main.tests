@@ -102,6 +102,19 @@ test "--days says what's recent" {
   })
 }
 
+test "--days is from 1 to 36500, which is checked before the settings" {
+  (options, message) = each(
+    ("0", "36500"),
+    ("36501", "36500"),
+    ("36500", "PRACTICE_URL"),
+    ("1 --from 2026-12-25", "PRACTICE_URL"),
+  )
+  scenarios.run(main, autostart: false, () => {
+    run = run_command("ann --days {options}")
+    expect run.exit_code == 2 and run.stdout == "" and run.stderr.contains(message)
+  })
+}
+
 test "any --evidence but 3 to 50 is refused with the range" {
   value = each(" 2", " 51", " -3", " 3.5", " ten", " 99999999999999999999", " -x", "=", "")
   scenarios.run(main, autostart: false, () => {

@@ -2,6 +2,7 @@
 """Runs the built program over real sockets, on the sample student and on a huge history."""
 import os
 import subprocess
+import time
 
 import services
 
@@ -21,6 +22,17 @@ assert sample.endswith("Looks solid: Power rule\n"), sample
 sample = brief()
 assert "Likely gap 1: Chain rule\n" in sample and "Likely gap 2" not in sample, sample
 assert "\nCleared by a second look: Exponent laws (62% on 4 exercises)\n" in sample, sample
+
+# Every lookup of an exercise gets a 429 for a second, which outlasts three tries.
+first_tries = {}
+
+
+def is_limited(path):
+    now = time.monotonic()
+    return path.startswith("/exercises/") and now - first_tries.setdefault(path, now) < 1
+
+
+assert brief(is_limited=is_limited) == sample
 
 # A chain of 1,000 skills, and 100,000 mistakes in about a year. The work on the first skill is the
 # oldest, so every page has to be read.
@@ -50,3 +62,11 @@ huge = brief("--from", day, "--evidence", "50", skills=skills, attempts=attempts
 assert huge.splitlines()[2] == f"Work before {day} is set aside.", huge
 assert f"Likely gap 1: Skill {first}\n" in huge and "Likely gap 2" not in huge, huge
 assert "  Skill 0: 0 exercises," in huge and "Check with [s0-51]" in huge, huge
+
+# The newest half of that history again, with a clock that's ten years ahead and with no answers.
+ahead = services.attempt("", -3650, None, "correct")
+misdated = [{**ahead, "exercise": each["exercise"]} for each in attempts[:50_000]]
+huge = brief("--days", "1", skills=skills, attempts=misdated + attempts, page_size=100)
+assert huge.splitlines()[2].startswith("Tries dated in the future aren't counted: s999-1, "), huge
+assert huge.splitlines()[2].endswith(" and 24994 more"), huge
+assert "Likely gap 1: Skill 0\n" in huge and "Looks solid" not in huge, huge

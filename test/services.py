@@ -49,7 +49,7 @@ ATTEMPTS = [
 ]
 
 
-def run(command, skills=SKILLS, attempts=ATTEMPTS, page_size=4, **options):
+def run(command, skills=SKILLS, attempts=ATTEMPTS, page_size=4, is_limited=lambda path: False, **options):
     """Serves the data on the loopback address for as long as the command runs."""
     lists = {
         "/students/ann/attempts": attempts,
@@ -71,8 +71,9 @@ def run(command, skills=SKILLS, attempts=ATTEMPTS, page_size=4, **options):
                 end = start + page_size
                 found = {"items": items[start:end], "next": str(end) if end < len(items) else None}
 
-            body = json.dumps(found).encode()
-            self.send_response(200 if found else 404)
+            status = 429 if is_limited(self.path) else 200 if found else 404
+            body = json.dumps(found if status == 200 else None).encode()
+            self.send_response(status)
             self.send_header("Content-Length", str(len(body)))
             self.end_headers()
             self.wfile.write(body)

@@ -1,9 +1,7 @@
 # Notes
 
 ## Open questions
-- Should a hint from just before the `--from` day be forgotten too? A student who takes a hint at 23:50
-  and is right at 00:10 would then get full credit, against rule 4. For now the rule wins, and that
-  answer counts as hinted.
+None.
 
 ## Rules that must always hold
 1. However often my student tries one exercise, it's one piece of evidence.

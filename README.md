@@ -107,6 +107,12 @@ The command relies on two of these lists, and can't tell if they're wrong:
   it lists may be suggested though it can't be looked up. If it lists a recent exercise that doesn't
   name the skill, a mistake there can count against a gap that isn't said to explain it.
 
+Paging has three more limits:
+- **A page without `next` is the last,** even if it has a cursor under another name.
+- **Pages that shift during a run** can overcount an exercise's tries, or fail the run.
+- **Whether a malformed old record is met can depend on the page size.** Any such record on a page
+  that's fetched is a failure, even if the brief doesn't need it.
+
 ## What's proved, and what's only tested
 The proofs start from the data that the command has taken in, and end at its verdicts. So every rule
 below rests on these jobs, which are only tested:
@@ -115,7 +121,7 @@ below rests on these jobs, which are only tested:
   and keeping the curriculum's lists of skills, prerequisites and exercises as they were sent.
 - **Leaving out a recent exercise only if the curriculum doesn't know it.** Below, a "recent mistake"
   is one that wasn't left out.
-- **Writing the brief,** with its percentages, counts and dates.
+- **Writing the brief,** with its percentages, counts and dates, and its list of tries from the future.
 
 **Evidence.** These are proved:
 - Trying an exercise again never adds a second piece of evidence, and no skill counts one twice.
@@ -161,11 +167,12 @@ page size, and that a run without `--from` has the brief and the pages that it h
 
 Only tested: the ranking, the example mistakes, which gap a later weak skill is shown under, and which
 one to try next. It's also only tested that the unseen exercises reach the brief, and that none is an
-attempted one that's still too new to be on the list.
+attempted one from the last 14 days that isn't on the list yet.
 
 **Failures.** It's proved that no brief is written once the code that fetches pages, exercises or skills
 reports a failure. That it reports every failed call, and doesn't take one for an empty page or an
-unknown exercise, is only tested. So are the retries, the time limit and the error messages.
+unknown exercise, is only tested. So are the retries, the waits for a rate limit, the time limits and
+the error messages.
 
 Every run checks that attempts come newest first, that pages don't go round in a circle, and that the
 curriculum answers about the id that it was asked for. An attempt that's out of order on a page that's
@@ -175,7 +182,9 @@ never fetched goes unnoticed.
 those of a plain model, which sees the full history at once. Their generated worlds have up to 16
 skills, page sizes from 1 to 1,000, voided and regraded tries, cycles, and exercises that are unlisted
 or unknown. Those of mostly old work are run with `--evidence` from 3 to 50. Many are run with `--from`
-too, on days that cut sittings in two, and with an attempted list that lags. A test checks that the
-worlds reach each part of the brief, and overflow each list but the cleared one, which has a test of
-its own. Other tests check each example against the service's records, regrade all of the set-aside
-work, send very long texts, simulate network faults, and run the built program on 100,000 attempts.
+too, on days that cut sittings in two, or with `--days` from 1 to 30, a wrong clock or an attempted list
+that lags. A test checks that the worlds reach each part of the brief and overflow each list, but for
+the cleared skills and the future's tries, whose lists have tests of their own. Other tests check each
+example and suggestion against the service's records, run at any time of day, regrade all of the
+set-aside work, send very long texts and spoiled fields, mix 429s with other failures, simulate network
+faults, and run the built program on up to 150,000 attempts.

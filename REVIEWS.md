@@ -1,4 +1,6 @@
 # Reviews
+The owner has since settled questions 1 to 16. The program changed for 2, 9, 13, 14 and 15, and stays
+as it was for the others.
 
 ## 2027-01-08, after the fresh start (fb659c7)
 **No bug was found.** These were tried on the built program, against stand-in services:

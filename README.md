@@ -151,10 +151,10 @@ below rests on these jobs, which are only tested:
 - A skill needs no more pages once the fresh start is passed, except to look for hints in the 12 hours
   before an unaided answer.
 - If there's an exercise to suggest, paging goes back to 00:00 UTC 14 days ago, whatever the options, in
-  case the attempted list lags. That takes extra pages only then, and only if the recent period is shorter.
+  case the attempted list lags. That takes no page if there's none, or if the recent period covers it.
 
-Only tested: that no other page of attempts is fetched needlessly, that the brief is the same at any
-page size, and that a run without `--from` has the brief and the pages that it had before that option.
+Only tested: that no other page of attempts is fetched needlessly, and that the brief is the same at any
+page size.
 
 **Gaps.** These are proved:
 - The gaps are exactly the weak skills that lie behind a recent mistake and have no weak skill before

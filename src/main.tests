@@ -989,7 +989,7 @@ test "whatever a call meets, it's tried as often as the rules allow, and no soon
     times = Peers.troubled_tries
     met = answers.first_items(times.size)
     spent = times[times.size - 1] - times[0]
-    expect spent <= 60s
+    expect spent <= 60s + 2ms  // A try that has to connect again arrives that long after it began.
 
     var last_pause = 0s
     for at, answer in met.first_items(times.size - 1) {

@@ -14,13 +14,11 @@ import ./worlds
 with scenarios
 with Peers = Services {}
 
+fn address_setting(peer: Str) -> Text { "{peer.upper_ascii()}_URL={peer_address(peer)}" }
+
 fn with_world(world: World, scene: fn()) {
   Peers.load(world)
-  variables: [Str] = [
-    "PRACTICE_URL={peer_address("practice")}",
-    "CURRICULUM_URL={peer_address("curriculum")}",
-    "PRACTICE_TOKEN=placeholder-token",
-  ]
+  variables: [Str] = [address_setting("practice"), address_setting("curriculum")]
   scenarios.run(main, autostart: false, settings: variables, () => {
     scenarios.move_clock(world.now - now())
     scene()
@@ -125,6 +123,20 @@ test "any --evidence but 3 to 50 is refused with the range" {
   })
 }
 
+test "a wrong command line is refused with the reason, before the settings are checked" {
+  (arguments, reason) = each(
+    ("", "STUDENT"),
+    (`""`, "empty"),
+    ("ann --weeks 2", "--weeks"),
+    ("ann --days ten", "integer"),
+    ("--days=7 --evidence=5 --from=2999-01-01 ann", "PRACTICE_URL"),
+  )
+  scenarios.run(main, autostart: false, () => {
+    run = run_command(arguments)
+    expect run.exit_code == 2 and run.stdout == "" and run.stderr.contains(reason)
+  })
+}
+
 test "the help lists --evidence" {
   scenarios.run(main, autostart: false, () => {
     help = run_command("--help").stdout
@@ -170,7 +182,7 @@ test "an exercise that's said to be left out isn't counted, though its skill sti
 test "a token goes to its own service and nowhere else" {
   with_world(old_gap(), () => {
     calls = checkpoint()
-    expect run_command("ann").exit_code == 0
+    expect run_command("PRACTICE_TOKEN=placeholder-token ann").exit_code == 0
     for call in calls.outgoing_calls("GET") {
       expect call.contains("placeholder-token") == call.contains("/students/")
     }
@@ -936,6 +948,57 @@ test "a missing setting is named" {
   scenarios.run(main, autostart: false, () => {
     expect run_command(each("ann", "ann --evidence 3", "ann --days 7 --evidence 50"))
       == CommandResult { exit_code: 2, stderr: "lesson-brief: PRACTICE_URL isn't set\n" }
+  })
+}
+
+test "the curriculum's address is needed as well as the practice service's" {
+  scenarios.run(main, autostart: false, settings: [address_setting("practice")], () => {
+    expect run_command("ann")
+      == CommandResult { exit_code: 2, stderr: "lesson-brief: CURRICULUM_URL isn't set\n" }
+  })
+}
+
+// Here Limits has no prerequisite.
+fn only_limits() -> World {
+  World { skills: [topic("Limits", 6, [])], attempts: retaking().attempts.first_items(3) }
+}
+
+test "every call carries its own service's token, or none if it has none" {
+  has_practice_token = each(true, false)
+  practice_token = if has_practice_token { "PRACTICE_TOKEN=token-for-practice " } else { "" }
+  with_world(only_limits(), () => {
+    calls = checkpoint()
+    run = run_command("{practice_token}CURRICULUM_TOKEN=token-for-curriculum ann")
+    expect run.exit_code == 0
+    expect run.stdout.contains("Likely gap 1: Limits\n  Scored 0% on 3 exercises")
+    for call in calls.outgoing_calls("GET") {
+      if call.peer == "curriculum" or has_practice_token {
+        expect call.header("authorization") == "Bearer token-for-{call.peer}"
+        expect call.text.count("token-for-") == 1
+      } else {
+        expect not call.text.lower_ascii().contains("authorization")
+        expect not call.contains("token-for-")
+      }
+    }
+  })
+}
+
+test "an exercise that the curriculum answers 410 for is named and left out" {
+  with_world(only_limits(), () => {
+    set_peer_behavior("curriculum", Behavior { path: "/exercises/l5", response: :status(410) })
+    run = run_command("ann")
+    expect run.exit_code == 0
+    expect run.stdout.lines()[1..3] == [
+      "Since 2027-02-15: 2 exercises (2 missed, 0 hinted, 0 unaided).",
+      "Left out, because they aren't in the curriculum: l5",
+    ]
+    expect run.stdout.contains("No likely gap")
+    expect run.stdout.ends_with("""
+      Untested (fewer than 3 graded exercises):
+        Limits: 2 exercises, needed in 2 recent mistakes
+          Check with [l1] Solve l1
+
+      """)
   })
 }
 

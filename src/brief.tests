@@ -36,7 +36,7 @@ test "a whole brief" {
 
 fn brief_of(tries: [Attempt]) -> Text { write("ann", survey_of([skill_of("a")], tries)) }
 
-test "it says when there's no work, no mistake, no gap or nothing left to suggest" {
+test "the brief says when there's no work, no mistake, no gap or nothing left to suggest" {
   expect brief_of([]).contains("No graded attempts since 2027-02-15.")
   expect brief_of(marked("a", "+h")).ends_with(": 2 exercises (0 missed, 1 hinted, 1 unaided).\n")
   expect brief_of(marked("a", "xx")).contains("No likely gap")

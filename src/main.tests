@@ -46,7 +46,7 @@ fn old_gap() -> World {
   world_of(marked("b", "xx+") + older + ancient)
 }
 
-test "it pages back just far enough to find an old gap, and suggests nothing from further back" {
+test "paging goes just far enough to find an old gap, and no older attempted work is suggested" {
   with_world(old_gap(), () => {
     calls = checkpoint()
     expect run_command("ann --evidence 3") == CommandResult {
@@ -81,7 +81,7 @@ test "it pages back just far enough to find an old gap, and suggests nothing fro
   })
 }
 
-test "it doesn't page back for a skill that's well tested, never practiced or beside the point" {
+test "no older page is fetched for a skill that's well tested, never practiced or beside the point" {
   recent = marked("b", "xxx") + marked("a", each("", "+++")) + [tried("z2", 1h, :correct)]
   older = List.filled(30, tried("b4", days(40), :correct)) + filler(1, days(50))
   with_world(World { ..world_of(recent + older), page_size: 10 }, () => {
@@ -244,7 +244,7 @@ test "a second look clears an old skill, and the gap is the one that's built on 
   expect run.pages == pages
 }
 
-test "a skill that stays weak is reported on the larger evidence" {
+test "a skill that stays weak after a second look is reported on that look's evidence" {
   expect run_on(calculus(daily("f", two_old_slips, 20)), "ann --evidence 4").brief == """
     Lesson brief for ann
     Since 2027-02-15: 3 exercises (3 missed, 0 hinted, 0 unaided).
@@ -295,7 +295,7 @@ test "older work doesn't clear a skill whose two recent exercises were both miss
   expect not run.brief.contains("Last practiced") and run.pages == 7
 }
 
-test "it does if one of them was right after a hint, and the other is then unexplained" {
+test "older work can clear a skill with one recent miss and one hint, and the miss is unexplained" {
   printed = run_on(two_recent("xh")).brief
   expect printed.contains("Likely gap 1: Limits\n") and printed.count("Likely gap") == 1
   expect printed.contains("by a gap: 1 recent mistake\n  Example mistakes:\n    [f1] Solve f1\n")
@@ -313,7 +313,7 @@ test "two old misses leave a skill untested" {
     .contains("Untested (fewer than 3 graded exercises):\n  Factoring: 2 exercises")
 }
 
-test "a second look makes do with all that there is" {
+test "a second look makes do with fewer exercises than --evidence asks for" {
   expect run_on(calculus(daily("f", "xx+++xx", 20))).brief.contains(
     "Likely gap 1: Factoring\n"
       + "  Scored 42% on 7 exercises since 2027-02-03 (4 missed, 0 hinted, 3 unaided).\n"
@@ -434,7 +434,7 @@ test "the recent period begins no earlier than the fresh start" {
     and printed.contains("  Limits: 2 exercises,")
 }
 
-test "with no recent work, it says to raise --days only if that would look further back" {
+test "with no recent work, the brief says to raise --days only if --from lets that look further back" {
   expect run_on(retaking(), "ann --from 2999-01-01").brief == """
     Lesson brief for ann
     No graded attempts since 2999-01-01.
@@ -465,7 +465,7 @@ test "the search for evidence ends at the first attempt that's set aside" {
   expect run_on(world, "ann --from 2999-01-01{options}").pages == 1
 }
 
-test "it reads the evening before only if a hint there could discount an answer" {
+test "the evening before a fresh start is read only if a hint there could discount an answer" {
   (grade, verdict, pages) = each(
     (
       attempts.Grade.correct,
@@ -494,7 +494,7 @@ test "an exercise that's set aside isn't suggested, even if it's yet to reach th
   expect run.pages == 5
 }
 
-test "that takes no page if there's nothing to suggest" {
+test "no page is fetched for the attempted list's lag if there's nothing to suggest" {
   tried_all = retaking(daily("l", "+++", 500) + daily("f", "+++++++++", 500))
   expect run_on(tried_all, "ann --from 2027-02-28").pages == 2
   expect run_on(retaking([tried("l1", 1h, :correct)]), "ann --from 2027-03-01").pages == 2
@@ -572,7 +572,7 @@ test "at any time of day, the summary counts just the work of the day that it pr
 
 // ## An attempted list that lags
 
-test "work from the last 14 days isn't suggested, though it's neither recent nor on the list" {
+test "work from the last 14 days isn't suggested, though it's not recent or on the attempted list" {
   earlier = [
     tried_at("l3", "2027-01-06T15:00:00", :correct),
     tried_at("f1", "2027-01-05T15:00:00", :wrong),
@@ -598,7 +598,7 @@ type FewDays = Int where 1 <= it <= 30
 fn longest_lag() -> Duration { days(14) + 9h }
 
 // This compares the command with itself, and with the service's own records.
-test "whatever the options, a list that lags changes nothing, and no such work is suggested" (
+test "with any options, the attempted list's lag changes nothing, and gets no work suggested" (
   seed: u32,
   count: FewDays,
   from: FewDays?,
@@ -654,7 +654,7 @@ test "tries from the far future hide no mistake, are named, and still count as a
   expect not run_on(world, "ann --from 2999-01-01").brief.contains("future")
 }
 
-test "they're named last in the summary, each once, whatever the grade" {
+test "exercises with future tries are named last in the summary, each once, whatever the grade" {
   misdated =
     "f9 f2 f9 gone f3 f4 f5 f6".words().map(id => tried_at(id, "2035-01-01T00:00:00", :void))
   world = World { ..on_january_8(misdated + missed_this_week()), unknown: ["l4"] }
@@ -736,12 +736,12 @@ test "at any page size, the brief is that of a model that sees everything" (plan
 
 const seed_count = 150
 
-test "in wide worlds too, the brief is the model's" {
+test "in the wide worlds of the fixed seeds, the brief is the model's" {
   set_time_limit(120s)
   expect_models_brief(worlds.wide_world(u32(each(0..seed_count))))
 }
 
-test "those worlds reach each part of the brief, and overflow each list" {
+test "the wide worlds of the fixed seeds reach each part of the brief, and overflow each list" {
   set_time_limit(120s)
   briefs = List.filled_by(seed_count, seed => model.expected_brief(worlds.wide_world(u32(seed))))
   lines = briefs.flat_map(text => text.lines())
@@ -780,12 +780,12 @@ test "where most work is old, the brief is the model's for any --evidence" (
   expect_models_brief(worlds.stale_world(seed), evidence)
 }
 
-test "and so it is for the sizes at which a second look stops short of a skill's oldest work" {
+test "where a second look stops short of a skill's oldest work, the brief is the model's" {
   set_time_limit(120s)
   expect_models_brief(worlds.stale_world(u32(each(0..seed_count))), each(3, 4, 10))
 }
 
-test "in those worlds, a full second look clears some skills and leaves others weak" {
+test "in the worlds of mostly old work, a full second look clears some skills and leaves others weak" {
   set_time_limit(120s)
   briefs = List.filled_by(seed_count, seed => model.expected_brief(worlds.stale_world(u32(seed))))
   lines = briefs.flat_map(text => text.lines())
@@ -794,7 +794,7 @@ test "in those worlds, a full second look clears some skills and leaves others w
   }
 }
 
-test "the brief is the same if the attempted list lags behind all of the recent work" {
+test "the brief is the model's if the attempted list lags behind all of the recent work" {
   set_time_limit(120s)
   seed = u32(each(0..seed_count))
   drawn = if each(true, false) { worlds.wide_world(seed) } else { worlds.stale_world(seed) }
@@ -824,7 +824,7 @@ test "with a fresh start on any day, the brief is the model's" (
 }
 
 // Many of these worlds' sittings span the midnights that begin the days 0, 14 and 20 days ago.
-test "and so it is if that cuts sittings in two" {
+test "where a fresh start cuts sittings in two, the brief is the model's" {
   set_time_limit(120s)
   seed = u32(each(0..seed_count))
   ago = each(0, 14, 20)
@@ -832,7 +832,7 @@ test "and so it is if that cuts sittings in two" {
   expect_models_brief(world, from: days_ago(ago))
 }
 
-test "and if the attempted list lags behind the work that's set aside" {
+test "the brief is the model's if the attempted list lags behind the work that's set aside" {
   set_time_limit(120s)
   world = World { ..worlds.wide_world(u32(each(0..seed_count))), list_lag: longest_lag() }
   with_world(world, () => {
@@ -1013,7 +1013,7 @@ test "a rate limit is waited out, and the brief is the same" {
   expect suggested(printed) == ["f13", "f14", "f15", "l1"]
 }
 
-test "one that never lifts is given up on within a minute, or at once if it asks for longer" {
+test "a rate limit that never lifts is given up on within a minute, or at once if it asks for longer" {
   (retry_after, least, most) = each(("", 50s, 61s), ("1", 50s, 61s), ("600", 0s, 1s))
   peer = each("practice", "curriculum")
   headers: List<(Text, Text)> = if retry_after == "" { [] } else { [("Retry-After", retry_after)] }
@@ -1093,7 +1093,7 @@ test "waiting out rate limits still ends with the tutor's five minutes" {
 }
 
 // Eight calls are made at a time, and all of them together take well over a minute.
-test "a call that's waiting isn't crowded out by the calls that come after it" {
+test "a call that's waiting out a rate limit isn't crowded out by the calls that come after it" {
   set_time_limit(120s)
   (count, calls_a_second) = each((80, 1), (400, 5))
   world = World {

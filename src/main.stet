@@ -33,7 +33,9 @@ data Options {
 Options is cli.Cli { student as "STUDENT", from as "--from DATE" }
 
 type Student = Text where not it.is_empty(), "can't be empty"
-type Days = Int where 1 <= it <= 36_500  // A century keeps the period's start a printable date.
+
+// A century keeps the period's start a printable date.
+pub type Days = Int where 1 <= it <= 36_500
 
 // By itself, cli only gives the range for a value that it can read as a number, and never gives a
 // date's form.

@@ -1,22 +1,25 @@
-// These tests run the real main against fake services, on a simulated network and clock.
+// Runs the real main against fake services, on a simulated network and clock.
+import time
 import server/scenarios {
   Behavior, CommandResult, FakeResponse, Peers, checkpoint, peer_address, run_command, set_peer,
   set_peer_behavior,
 }
-import time
-import ./attempts { Attempt, Regrade }
+import ./attempts { Attempt, Grade, Regrade }
 import ./fake_services { Services, Trouble, World, too_many_requests }
 import ./model
-import ./samples { days, exercise_on, marked, now, skill_of, tried }
-import ./skills { Skill, SkillId }
+import ./samples { days, exercise_on, marked, now, tried }
 import ./worlds
+import ./scenes/common {
+  DaysAgo, FewDays, calculus, daily, days_ago, filler, limits_missed_at, longest_lag,
+  missed_this_week, old_gap, on_january_8, retaking, solved_in_2035, topic, tried_at, world_of,
+}
 
 with scenarios
 with Peers = Services {}
 
 fn address_setting(peer: Str) -> Text { "{peer.upper_ascii()}_URL={peer_address(peer)}" }
 
-fn with_world(world: World, scene: fn()) {
+pub fn with_world(world: World, scene: fn()) {
   Peers.load(world)
   variables: [Str] = [address_setting("practice"), address_setting("curriculum")]
   scenarios.run(main, autostart: false, settings: variables, () => {
@@ -25,25 +28,47 @@ fn with_world(world: World, scene: fn()) {
   })
 }
 
-// The skill b builds on a, and z has nothing to do with either.
-fn world_of(take tries: List<Attempt>) -> World {
-  World { skills: [skill_of("b", ["a"]), skill_of("a"), skill_of("z")], attempts: tries }
+pub data Run { brief: Text, pages: Int }
+
+// Runs at page sizes 50 and 1, which have to give the same brief. It counts the pages of size 1.
+pub fn run_on(world: World, arguments: Str = "ann") -> Run {
+  var run = Run { brief: "", pages: 0 }
+  with_world(World { ..world, page_size: 50 }, () => {
+    run.brief = run_command(arguments).stdout
+    Peers.load(world)
+    calls = checkpoint()
+    expect run_command(arguments) == CommandResult { stdout: run.brief }
+    run.pages = calls.outgoing_calls("GET /students/ann/attempts").size
+  })
+
+  run
 }
 
-fn filler(count: Size, ago: Duration) -> List<Attempt> {
-  List.filled(count, tried("z1", ago, :wrong))
+pub fn expect_refusal(arguments: Str, message: Str) {
+  run = run_command(arguments)
+  expect run.exit_code == 1 and run.stdout == ""
+  expect run.stderr.contains(message)
 }
 
-// The recent mistakes are in b. The work on a is older, and its last sitting spans two pages.
-fn old_gap() -> World {
-  older = [
-    tried("a1", days(30), :wrong),
-    tried("a2", days(31), :correct),
-    tried("a3", days(32), :correct),
-    tried("a3", days(32) + 5m, :wrong),
-  ]
-  ancient = filler(20, days(40)) + [tried("a4", days(900), :correct)]
-  world_of(marked("b", "xx+") + older + ancient)
+pub fn suggested(printed: Str) -> List<Text> {
+  printed.lines()
+    .filter_map(line => Text((try line.trim().strip_prefix("Check with [")).cut(']').0))
+}
+
+pub fn expect_models_brief(
+  world: World,
+  evidence: LookSize = 10,
+  from: time.Date? = none,
+  recent: Days = 14,
+) {
+  fresh_start = from.map(day => " --from {day}") else ""
+  with_world(world, () => {
+    calls = checkpoint()
+    expect run_command("ann --days {recent} --evidence {evidence}{fresh_start}")
+      == CommandResult { stdout: model.expected_brief(world, evidence, from, recent) }
+    expect calls.outgoing_calls("GET /students/ann/attempts").size
+      == model.expected_pages(world, evidence, from, recent)
+  })
 }
 
 test "paging goes just far enough to find an old gap, and no older attempted work is suggested" {
@@ -145,8 +170,7 @@ test "the help lists --evidence" {
 }
 
 test "a regrade can close a gap, or leave too little evidence for one" {
-  (grade, verdict) =
-    each((attempts.Grade.correct, "Looks solid: A"), (attempts.Grade.void, "A: 2 exercises"))
+  (grade, verdict) = each((Grade.correct, "Looks solid: A"), (Grade.void, "A: 2 exercises"))
   regraded = Attempt { ..tried("a3", 2h, :wrong), regrades: [Regrade { at: now(), grade }] }
   with_world(world_of(marked("a", "x+") + [regraded]), () => {
     printed = run_command("ann").stdout
@@ -191,49 +215,7 @@ test "a token goes to its own service and nowhere else" {
 
 // ## The second look
 
-// Its exercises are numbered after the first letter of its name.
-fn topic(name: Str, count: Size, prerequisites: [SkillId]) -> Skill {
-  id = name.lower_ascii()
-  exercises = List.filled_by(count, at => exercise_on("{id.first_bytes(1)}{at + 1}", [id]))
-  Skill { id, name, prerequisites, exercises }
-}
-
-// Each exercise was tried a day before the one numbered before it.
-fn daily(letter: Str, marks: Str, first_days_ago: Int) -> List<Attempt> {
-  var tries = marked(letter, marks)
-  for at in 0..tries.size { tries[at].at = now() - days(first_days_ago + at) }
-  tries
-}
-
-fn calculus(factoring: List<Attempt>, later: List<Attempt> = daily("l", "xxx", 1)) -> World {
-  World {
-    skills: [
-      topic("Factoring", 15, []),
-      topic("Limits", 6, ["factoring"]),
-      topic("Continuity", 6, ["limits"]),
-    ],
-    attempts: (factoring + later).sorted_by(attempt => now() - attempt.at),
-    page_size: 1,
-  }
-}
-
 const two_old_slips = "xx++++++++xx"
-
-data Run { brief: Text, pages: Int }
-
-// Runs at page sizes 50 and 1, which have to give the same brief. It counts the pages of size 1.
-fn run_on(world: World, arguments: Str = "ann") -> Run {
-  var run = Run { brief: "", pages: 0 }
-  with_world(World { ..world, page_size: 50 }, () => {
-    run.brief = run_command(arguments).stdout
-    Peers.load(world)
-    calls = checkpoint()
-    expect run_command(arguments) == CommandResult { stdout: run.brief }
-    run.pages = calls.outgoing_calls("GET /students/ann/attempts").size
-  })
-
-  run
-}
 
 test "a second look clears an old skill, and the gap is the one that's built on it" {
   (arguments, score, pages) = each(("ann", "80% on 10", 14), ("ann --evidence 5", "60% on 5", 9))
@@ -358,13 +340,6 @@ test "--from is in the help, and takes a leap day along with the other options" 
   })
 }
 
-// This student missed six exercises in Factoring last year, and has solved one this term.
-fn retaking(more: List<Attempt> = []) -> World {
-  last_year = List.filled_by(6, at => tried("f{10 + at}", days(300 + at), :wrong))
-  limits = List.filled_by(3, at => tried("l{4 + at}", days(1 + at), :wrong))
-  calculus([tried("f4", days(20), :correct)] + last_year + more, limits)
-}
-
 const this_term = "ann --from 2027-01-30"  // That's 30 days ago.
 
 test "last year's misses make a gap unless they're set aside, even if one was regraded since" {
@@ -468,15 +443,11 @@ test "the search for evidence ends at the first attempt that's set aside" {
 test "the evening before a fresh start is read only if a hint there could discount an answer" {
   (grade, verdict, pages) = each(
     (
-      attempts.Grade.correct,
+      Grade.correct,
       "50% on 3 exercises since 2027-01-30 (1 missed, 1 hinted, 1 unaided)",
       12,  // Once the hint is found, nothing earlier can matter.
     ),
-    (
-      attempts.Grade.wrong,
-      "33% on 3 exercises since 2027-01-30 (2 missed, 0 hinted, 1 unaided)",
-      7,
-    ),
+    (Grade.wrong, "33% on 3 exercises since 2027-01-30 (2 missed, 0 hinted, 1 unaided)", 7),
   )
   evening = List.filled(5, tried("f9", term_age() + 5m, :wrong))
     + [tried("f6", term_age() + 10m, :wrong, hints: 1)]
@@ -503,25 +474,6 @@ test "no page is fetched for the attempted list's lag if there's nothing to sugg
 }
 
 // ## The first day
-
-fn utc(text: Str) -> Moment { time.parse("{text}Z") else panic("the sample is a time") }
-
-fn tried_at(exercise: Str, at: Str, grade: attempts.Grade) -> Attempt {
-  Attempt { ..tried(exercise, 0s, grade), at: utc(at) }
-}
-
-fn limits_missed_at(at: Str) -> List<Attempt> {
-  List.filled_by(3, index => tried_at("l{4 + index}", at, :wrong))
-}
-
-fn on_january_8(take newest_first: List<Attempt>) -> World {
-  World { ..calculus([]), now: utc("2027-01-08T15:00:00"), attempts: newest_first }
-}
-
-fn suggested(printed: Str) -> List<Text> {
-  printed.lines()
-    .filter_map(line => Text((try line.trim().strip_prefix("Check with [")).cut(']').0))
-}
 
 test "the recent period begins at midnight on the day that's printed" {
   world = on_january_8(
@@ -591,12 +543,6 @@ test "work from the last 14 days isn't suggested, though it's not recent or on t
   expect suggested(printed) == ["l1", "l2", "f3"]
 }
 
-// Some of these periods are shorter than the list's lag, and some longer.
-type FewDays = Int where 1 <= it <= 30
-
-// That's all of the work since midnight 14 days ago.
-fn longest_lag() -> Duration { days(14) + 9h }
-
 // This compares the command with itself, and with the service's own records.
 test "with any options, the attempted list's lag changes nothing, and gets no work suggested" (
   seed: u32,
@@ -621,18 +567,6 @@ test "with any options, the attempted list's lag changes nothing, and gets no wo
 }
 
 // ## A wrong clock
-
-fn missed_this_week() -> List<Attempt> {
-  List.filled_by(3, at => tried_at("l{4 + at}", "2027-01-0{7 - at}T15:00:00", :wrong))
-}
-
-fn solved_in_2035() -> List<Attempt> {
-  [
-    tried_at("l4", "2035-01-03T00:00:00", :correct),
-    tried_at("l5", "2035-01-02T00:00:00", :correct),
-    tried_at("f1", "2035-01-01T00:00:00", :correct),
-  ]
-}
 
 test "tries from the far future hide no mistake, are named, and still count as attempted" {
   world = World {
@@ -714,36 +648,19 @@ test "a null or missing answer is shown as an empty one" {
 
 // ## Against the model
 
-fn expect_models_brief(
-  world: World,
-  evidence: LookSize = 10,
-  from: time.Date? = none,
-  recent: Days = 14,
-) {
-  fresh_start = from.map(day => " --from {day}") else ""
-  with_world(world, () => {
-    calls = checkpoint()
-    expect run_command("ann --days {recent} --evidence {evidence}{fresh_start}")
-      == CommandResult { stdout: model.expected_brief(world, evidence, from, recent) }
-    expect calls.outgoing_calls("GET /students/ann/attempts").size
-      == model.expected_pages(world, evidence, from, recent)
-  })
-}
-
 test "at any page size, the brief is that of a model that sees everything" (plan: worlds.Plan) {
   expect_models_brief(plan.world())
 }
 
-const seed_count = 150
-
 test "in the wide worlds of the fixed seeds, the brief is the model's" {
   set_time_limit(120s)
-  expect_models_brief(worlds.wide_world(u32(each(0..seed_count))))
+  expect_models_brief(worlds.wide_world(u32(each(0..worlds.seed_count))))
 }
 
 test "the wide worlds of the fixed seeds reach each part of the brief, and overflow each list" {
   set_time_limit(120s)
-  briefs = List.filled_by(seed_count, seed => model.expected_brief(worlds.wide_world(u32(seed))))
+  briefs =
+    List.filled_by(worlds.seed_count, seed => model.expected_brief(worlds.wide_world(u32(seed))))
   lines = briefs.flat_map(text => text.lines())
   for part in [
     "No graded attempts",
@@ -782,12 +699,13 @@ test "where most work is old, the brief is the model's for any --evidence" (
 
 test "where a second look stops short of a skill's oldest work, the brief is the model's" {
   set_time_limit(120s)
-  expect_models_brief(worlds.stale_world(u32(each(0..seed_count))), each(3, 4, 10))
+  expect_models_brief(worlds.stale_world(u32(each(0..worlds.seed_count))), each(3, 4, 10))
 }
 
 test "in the worlds of mostly old work, a full second look clears some skills and leaves others weak" {
   set_time_limit(120s)
-  briefs = List.filled_by(seed_count, seed => model.expected_brief(worlds.stale_world(u32(seed))))
+  briefs =
+    List.filled_by(worlds.seed_count, seed => model.expected_brief(worlds.stale_world(u32(seed))))
   lines = briefs.flat_map(text => text.lines())
   for part in ["Cleared by a second look", "Scored", "If it checks out"] {
     expect lines.count(line => line.contains(part) and line.contains("on 10 exercises")) >= 3
@@ -796,7 +714,7 @@ test "in the worlds of mostly old work, a full second look clears some skills an
 
 test "the brief is the model's if the attempted list lags behind all of the recent work" {
   set_time_limit(120s)
-  seed = u32(each(0..seed_count))
+  seed = u32(each(0..worlds.seed_count))
   drawn = if each(true, false) { worlds.wide_world(seed) } else { worlds.stale_world(seed) }
   world = World { ..drawn, list_lag: longest_lag() }
   with_world(world, () => {
@@ -808,11 +726,6 @@ test "with any --days, the brief is the model's" (seed: u32, recent: FewDays, fr
   set_time_limit(120s)
   expect_models_brief(worlds.wide_world(seed), from: from.map(ago => days_ago(ago)), recent: recent)
 }
-
-fn days_ago(count: Int) -> time.Date { time.date(now() - days(count)) }
-
-// The generated attempts all lie within these days.
-type DaysAgo = Int where -3 <= it <= 125
 
 test "with a fresh start on any day, the brief is the model's" (
   seed: u32,
@@ -826,7 +739,7 @@ test "with a fresh start on any day, the brief is the model's" (
 // Many of these worlds' sittings span the midnights that begin the days 0, 14 and 20 days ago.
 test "where a fresh start cuts sittings in two, the brief is the model's" {
   set_time_limit(120s)
-  seed = u32(each(0..seed_count))
+  seed = u32(each(0..worlds.seed_count))
   ago = each(0, 14, 20)
   world = if ago == 20 { worlds.stale_world(seed) } else { worlds.wide_world(seed) }
   expect_models_brief(world, from: days_ago(ago))
@@ -834,7 +747,7 @@ test "where a fresh start cuts sittings in two, the brief is the model's" {
 
 test "the brief is the model's if the attempted list lags behind the work that's set aside" {
   set_time_limit(120s)
-  world = World { ..worlds.wide_world(u32(each(0..seed_count))), list_lag: longest_lag() }
+  world = World { ..worlds.wide_world(u32(each(0..worlds.seed_count))), list_lag: longest_lag() }
   with_world(world, () => {
     expect run_command("ann --from {days_ago(0)}")
       == CommandResult { stdout: model.expected_brief(world, from: days_ago(0)) }
@@ -845,10 +758,10 @@ test "the brief is the model's if the attempted list lags behind the work that's
 test "the brief is the same however the work before a fresh start was graded" {
   set_time_limit(120s)
   from = days_ago(20)
-  world = worlds.stale_world(u32(each(0..seed_count)))
+  world = worlds.stale_world(u32(each(0..worlds.seed_count)))
   with_world(world, () => {
     printed = run_command("ann --from {from}").stdout
-    for grade in attempts.Grade.all {
+    for grade in Grade.all {
       var regraded = copy world
       for edit made in regraded.attempts {
         if time.date(made.at) < from { made.regrades.push(Regrade { at: now(), grade }) }
@@ -870,7 +783,7 @@ test "where a clock was wrong, the brief is the model's" (seed: u32, has_fresh_s
 // This asks the service's own records, and not the model, which could share a mistake.
 test "each example is an answer that the student gave to that exercise, on that day" {
   set_time_limit(120s)
-  world = worlds.wide_world(u32(each(0..seed_count)))
+  world = worlds.wide_world(u32(each(0..worlds.seed_count)))
   records = world.attempts.map(attempt => {
     "[{attempt.exercise}] Solve {attempt.exercise}\n"
       + "      answered \"{attempt.answer else ""}\" on {time.date(attempt.at)}"
@@ -883,12 +796,6 @@ test "each example is an answer that the student gave to that exercise, on that 
 }
 
 // ## Failures
-
-fn expect_refusal(arguments: Str, message: Str) {
-  run = run_command(arguments)
-  expect run.exit_code == 1 and run.stdout == ""
-  expect run.stderr.contains(message)
-}
 
 test "whatever fails, the tutor gets the whole brief or is told why not" {
   with_world(World { ..old_gap(), page_size: 3 }, () => {

@@ -66,6 +66,9 @@ pub fn Plan.world(self) -> World {
 
 // ## Wide worlds
 
+// The tests that go through fixed seeds take this many.
+pub const seed_count = 150
+
 fn one_of<T: Copy + Owned>(edit rng: Rng, choices: [T]) -> T { choices[rng.below(choices.size)] }
 
 fn chance(edit rng: Rng, percent: Int) -> Bool { rng.below(100) < percent }

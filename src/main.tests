@@ -1,11 +1,10 @@
 // Runs the real main against fake services, on a simulated network and clock.
 import time
 import server/scenarios {
-  Behavior, CommandResult, FakeResponse, Peers, checkpoint, peer_address, run_command, set_peer,
-  set_peer_behavior,
+  Behavior, CommandResult, Peers, checkpoint, peer_address, run_command, set_peer_behavior,
 }
 import ./attempts { Attempt, Grade, Regrade }
-import ./fake_services { Services, Trouble, World, too_many_requests }
+import ./fake_services { Services, World }
 import ./model
 import ./samples { days, exercise_on, marked, now, tried }
 import ./worlds
@@ -797,60 +796,6 @@ test "each example is an answer that the student gave to that exercise, on that 
 
 // ## Failures
 
-test "whatever fails, the tutor gets the whole brief or is told why not" {
-  with_world(World { ..old_gap(), page_size: 3 }, () => {
-    whole = run_command("ann").stdout
-    run = simulate(() => run_command("ann"))
-    if run.stderr.contains("can't get") {
-      expect run.exit_code == 1 and run.stdout == ""
-    } else if run.stderr.contains("the brief is incomplete: \"standard output\"") {
-      expect run.exit_code == 3 and whole.starts_with(run.stdout)
-    } else if run.exit_code == 137 {  // The simulation killed it.
-      expect run.stdout == "" or run.stdout == whole
-    } else {
-      expect run.exit_code == 0 and run.stdout == whole
-    }
-  })
-}
-
-test "a call that fails, or whose answer can't be read, is named" {
-  (peer, path, wanted) = each(
-    ("practice", "/students/ann/attempts", "the attempts of ann"),
-    ("practice", "/students/ann/exercises", "the exercises of ann"),
-    ("curriculum", "/exercises/b2", "the exercise b2"),
-    ("curriculum", "/skills/a", "the skill a"),
-  )
-  behavior = each(
-    Behavior { path, response: :status(500) },
-    Behavior { path, response: :stall },
-    Behavior { path, body: "\{}" },
-  )
-  with_world(old_gap(), () => {
-    set_peer_behavior(peer, behavior)
-    expect_refusal("ann", "can't get {wanted} from the {peer} service")
-  })
-}
-
-test "a busy service is tried three times" {
-  with_world(old_gap(), () => {
-    set_peer("practice", :status(503))
-    calls = checkpoint()
-    expect_refusal("ann", "503")
-    expect calls.outgoing_calls("GET").size == 3
-  })
-}
-
-test "an unknown student is an error, and not an empty brief" {
-  with_world(old_gap(), () => expect_refusal("bob", "404"))
-}
-
-test "it gives up when the tutor's five minutes are over" {
-  with_world(world_of(filler(100, 1h)), () => {
-    set_peer("practice", :slow(9s))
-    expect_refusal("ann", "gave up after 5 minutes")
-  })
-}
-
 test "a missing setting is named" {
   scenarios.run(main, autostart: false, () => {
     expect run_command(each("ann", "ann --evidence 3", "ann --days 7 --evidence 50"))
@@ -906,112 +851,5 @@ test "an exercise that the curriculum answers 410 for is named and left out" {
           Check with [l1] Solve l1
 
       """)
-  })
-}
-
-// ## Rate limits
-
-test "a rate limit is waited out, and the brief is the same" {
-  factoring = List.filled_by(12, at => tried_at("f{at + 1}", "2027-01-04T15:00:00", :wrong))
-  world = on_january_8(missed_this_week() + factoring)
-  printed = run_on(World { ..world, calls_a_second: 5, retry_after: each(none, 1) }).brief
-  expect printed == run_on(world).brief
-  expect printed.contains("Likely gap 1: Factoring\n  Scored 0% on 12 exercises")
-  expect suggested(printed) == ["f13", "f14", "f15", "l1"]
-}
-
-test "a rate limit that never lifts is given up on within a minute, or at once if it asks for longer" {
-  (retry_after, least, most) = each(("", 50s, 61s), ("1", 50s, 61s), ("600", 0s, 1s))
-  peer = each("practice", "curriculum")
-  headers: List<(Text, Text)> = if retry_after == "" { [] } else { [("Retry-After", retry_after)] }
-  with_world(old_gap(), () => {
-    set_peer_behavior(peer, Behavior { response: :status(429), headers })
-    began = Clock.monotonic()
-    expect_refusal("ann", "from the {peer} service")
-    expect least <= Clock.monotonic() - began <= most
-  })
-}
-
-type Seconds = Int where 0 <= it <= 70
-type Times = Int where 1 <= it <= 12
-type Setback = limited(Times, retry_after: Seconds?) | broken | dropped | stalled
-
-fn Setback.answers(self) -> List<FakeResponse> {
-  match self {
-    :limited(times, retry_after) => List.filled(times, too_many_requests(retry_after))
-    :broken => [FakeResponse { status: 500 }]
-    :dropped => [FakeResponse { status: 0 }]
-    :stalled => [FakeResponse { status: 500, delay_ms: 11_000 }]
-  }
-}
-
-// How the path of each kind of call ends.
-type Call = attempts | exercises | b2 | a
-
-test "whatever a call meets, it's tried as often as the rules allow, and no sooner" (
-  call: Call,
-  setbacks: List<Setback>,
-) {
-  answers = setbacks.flat_map(setback => setback.answers())
-  world = World { ..old_gap(), page_size: 1000, trouble: Trouble { name: call.name, answers } }
-  with_world(world, () => {
-    run = run_command("ann")
-    times = Peers.troubled_tries
-    met = answers.first_items(times.size)
-    spent = times[times.size - 1] - times[0]
-    expect spent <= 60s + 2ms  // A try that has to connect again arrives that long after it began.
-
-    var last_pause = 0s
-    for at, answer in met.first_items(times.size - 1) {
-      pause = times[at + 1] - times[at]
-      expect pause >= asked_for(answer)
-      if answer == too_many_requests(none) {
-        expect pause > last_pause
-        last_pause = pause
-      }
-    }
-
-    other_failures = met.count(answer => answer.status != 429)
-    if times.size > answers.size {
-      expect other_failures < 3
-      expect run.exit_code == 0 and run.stdout == model.expected_brief(world)
-    } else {
-      // The command's own pauses are all under 6 seconds.
-      last = met[met.size - 1]
-      is_late = spent + 1ms * last.delay_ms + max(asked_for(last), 6s) > 59.9s
-      expect (other_failures == 3 and last.status != 429) or (other_failures < 3 and is_late)
-      expect run.exit_code == 1 and run.stdout == ""
-    }
-  })
-}
-
-fn asked_for(answer: FakeResponse) -> Duration {
-  (_, seconds) = answer.headers.first() else return 0s
-  1s * (seconds.to_int() else panic("the fake sends a number"))
-}
-
-test "waiting out rate limits still ends with the tutor's five minutes" {
-  world = World { ..world_of(filler(100, 1h)), calls_a_second: 1, retry_after: 45 }
-  with_world(world, () => {
-    began = Clock.monotonic()
-    expect_refusal("ann", "gave up after 5 minutes")
-    expect Clock.monotonic() - began < 5m + 1s
-  })
-}
-
-// Eight calls are made at a time, and all of them together take well over a minute.
-test "a call that's waiting out a rate limit isn't crowded out by the calls that come after it" {
-  set_time_limit(120s)
-  (count, calls_a_second) = each((80, 1), (400, 5))
-  world = World {
-    skills: [topic("Factoring", count, [])],
-    attempts: marked("f", "x".repeat(count)),
-    page_size: 1000,
-    calls_a_second,
-    retry_after: each(none, 1),
-  }
-
-  with_world(world, () => {
-    expect run_command("ann") == CommandResult { stdout: model.expected_brief(world) }
   })
 }

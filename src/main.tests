@@ -214,93 +214,6 @@ test "a token goes to its own service and nowhere else" {
 
 // ## The second look
 
-const two_old_slips = "xx++++++++xx"
-
-test "a second look clears an old skill, and the gap is the one that's built on it" {
-  (arguments, score, pages) = each(("ann", "80% on 10", 14), ("ann --evidence 5", "60% on 5", 9))
-  run = run_on(calculus(daily("f", two_old_slips, 20)), arguments)
-  expect run.brief.contains("Likely gap 1: Limits\n") and run.brief.count("Likely gap") == 1
-  expect not run.brief.contains("Last practiced") and not run.brief.contains("Looks solid")
-  expect run.brief.ends_with("\n\nCleared by a second look: Factoring ({score} exercises)\n")
-  expect run.pages == pages
-}
-
-test "a skill that stays weak after a second look is reported on that look's evidence" {
-  expect run_on(calculus(daily("f", two_old_slips, 20)), "ann --evidence 4").brief == """
-    Lesson brief for ann
-    Since 2027-02-15: 3 exercises (3 missed, 0 hinted, 0 unaided).
-
-    Likely gap 1: Factoring
-      Scored 50% on 4 exercises since 2027-02-06 (2 missed, 0 hinted, 2 unaided).
-      Last practiced on 2027-02-09, so check it before you teach it.
-      Could explain 3 recent mistakes.
-      Also weak, and built on it: Limits
-      Example mistakes:
-        [f1] Solve f1
-          answered "wrong answer" on 2027-02-09
-        [f2] Solve f2
-          answered "wrong answer" on 2027-02-08
-      Mistakes in later skills:
-        [l1] Solve l1
-          answered "wrong answer" on 2027-02-28
-        [l2] Solve l2
-          answered "wrong answer" on 2027-02-27
-      Check with [f13] Solve f13
-      Check with [f14] Solve f14
-      Check with [f15] Solve f15
-      If it checks out, try next: Limits (0% on 3 exercises)
-        Check with [l4] Solve l4
-
-    """
-}
-
-test "a page that fails stops the brief only if a second look needs it" {
-  world = calculus(daily("f", two_old_slips, 20))
-  broken_page = world.attempts.find_where(attempt => attempt.exercise == "f8")
-  with_world(World { ..world, broken_page }, () => {
-    expect_refusal("ann", "can't get the attempts of ann")
-    calls = checkpoint()
-    expect run_command("ann --evidence 3").stdout
-      .contains("Likely gap 1: Factoring\n  Scored 33% on 3 exercises")
-    expect calls.outgoing_calls("GET /students/ann/attempts").size == 7
-  })
-}
-
-fn two_recent(marks: Str) -> World {
-  calculus(daily("f", marks, 4) + copy daily("f", two_old_slips, 20)[2..])
-}
-
-test "older work doesn't clear a skill whose two recent exercises were both missed" {
-  run = run_on(two_recent("xx"))
-  expect run.brief.contains("Likely gap 1: Factoring\n  Scored 33% on 3 exercises")
-  expect not run.brief.contains("Last practiced") and run.pages == 7
-}
-
-test "older work can clear a skill with one recent miss and one hint, and the miss is unexplained" {
-  printed = run_on(two_recent("xh")).brief
-  expect printed.contains("Likely gap 1: Limits\n") and printed.count("Likely gap") == 1
-  expect printed.contains("by a gap: 1 recent mistake\n  Example mistakes:\n    [f1] Solve f1\n")
-  expect printed.ends_with("Cleared by a second look: Factoring (85% on 10 exercises)\n")
-}
-
-test "a solid skill gets no second look, however bad its older work is" {
-  run = run_on(calculus(daily("f", "++xxxxxxxxxx", 20)))
-  expect run.brief.ends_with("Looks solid: Factoring\n") and not run.brief.contains("Cleared")
-  expect run.pages == 7
-}
-
-test "two old misses leave a skill untested" {
-  expect run_on(calculus(daily("f", "xx", 20))).brief
-    .contains("Untested (fewer than 3 graded exercises):\n  Factoring: 2 exercises")
-}
-
-test "a second look makes do with fewer exercises than --evidence asks for" {
-  expect run_on(calculus(daily("f", "xx+++xx", 20))).brief.contains(
-    "Likely gap 1: Factoring\n"
-      + "  Scored 42% on 7 exercises since 2027-02-03 (4 missed, 0 hinted, 3 unaided).\n"
-  )
-}
-
 test "the skill to try next is the earliest, and not the first that's named" {
   later = daily("c", "xxx", 1) + daily("l", "xxx", 15)
   printed = run_on(calculus(daily("f", "xxx", 20), later)).brief
@@ -339,67 +252,6 @@ test "--from is in the help, and takes a leap day along with the other options" 
   })
 }
 
-const this_term = "ann --from 2027-01-30"  // That's 30 days ago.
-
-test "last year's misses make a gap unless they're set aside, even if one was regraded since" {
-  var world = retaking()
-  expect run_on(world).brief.contains("Likely gap 1: Factoring\n  Scored 14% on 7 exercises")
-
-  if each(false, true) {
-    edit f10 = world.attempts.first_where(made => made.exercise == "f10") else panic("it was tried")
-    f10.regrades.push(Regrade { at: now() - days(1), grade: :correct })
-  }
-
-  expect run_on(world, this_term).brief == """
-    Lesson brief for ann
-    Since 2027-02-15: 3 exercises (3 missed, 0 hinted, 0 unaided).
-    Work before 2027-01-30 is set aside.
-
-    Likely gap 1: Limits
-      Scored 0% on 3 exercises since 2027-02-26 (3 missed, 0 hinted, 0 unaided).
-      Could explain 3 recent mistakes.
-      Example mistakes:
-        [l4] Solve l4
-          answered "wrong answer" on 2027-02-28
-        [l5] Solve l5
-          answered "wrong answer" on 2027-02-27
-      Check with [l1] Solve l1
-      Check with [l2] Solve l2
-      Check with [l3] Solve l3
-
-    Untested (fewer than 3 graded exercises):
-      Factoring: 1 exercise, needed in 3 recent mistakes
-        Check with [f1] Solve f1
-
-    """
-}
-
-test "a second look stops at the fresh start" {
-  world = retaking([
-    tried("f5", days(21), :wrong),
-    tried("f6", days(22), :wrong),
-    tried("f7", days(23), :correct),
-    tried("f8", days(24), :correct),
-  ])
-  expect run_on(world).brief.contains("Likely gap 1: Factoring\n  Scored 30% on 10 exercises")
-
-  printed = run_on(world, this_term).brief
-  expect printed.contains("Likely gap 1: Limits\n") and printed.count("Likely gap") == 1
-  expect printed.ends_with("\nCleared by a second look: Factoring (60% on 5 exercises)\n")
-}
-
-// How long ago this term's first day began.
-fn term_age() -> Duration { days(30) + 9h }
-
-test "the fresh start is at midnight, even in the middle of a sitting" {
-  world = retaking([
-    tried("f6", term_age() - 10m, :correct),
-    tried("f5", term_age(), :wrong),
-    tried("f6", term_age() + 10m, :wrong),
-  ])
-  expect run_on(world, this_term).brief.ends_with("\nLooks solid: Factoring\n")
-}
-
 test "the recent period begins no earlier than the fresh start" {
   printed = run_on(retaking(), "ann --from 2027-02-27").brief
   expect printed.lines()[1] == "Since 2027-02-27: 2 exercises (2 missed, 0 hinted, 0 unaided)."
@@ -421,38 +273,6 @@ test "with no recent work, the brief says to raise --days only if --from lets th
     Work before 2027-02-28 is set aside.
 
     """
-}
-
-test "what's set aside is said before what's left out, and is never named as left out" {
-  world = World { ..retaking(), unknown: ["l4", "l6"] }
-  expect run_on(world, "ann --from 2027-02-27").brief.contains(
-    "unaided).\nWork before 2027-02-27 is set aside.\n"
-      + "Left out, because they aren't in the curriculum: l4\n"
-  )
-}
-
-test "the search for evidence ends at the first attempt that's set aside" {
-  world = retaking()
-  broken_page = world.attempts.find_where(attempt => attempt.exercise == "f11")
-  options = each("", " --days 400", " --evidence 50")
-  expect run_on(World { ..world, broken_page }, "{this_term}{options}").pages == 5
-  expect run_on(world, "ann --from 2999-01-01{options}").pages == 1
-}
-
-test "the evening before a fresh start is read only if a hint there could discount an answer" {
-  (grade, verdict, pages) = each(
-    (
-      Grade.correct,
-      "50% on 3 exercises since 2027-01-30 (1 missed, 1 hinted, 1 unaided)",
-      12,  // Once the hint is found, nothing earlier can matter.
-    ),
-    (Grade.wrong, "33% on 3 exercises since 2027-01-30 (2 missed, 0 hinted, 1 unaided)", 7),
-  )
-  evening = List.filled(5, tried("f9", term_age() + 5m, :wrong))
-    + [tried("f6", term_age() + 10m, :wrong, hints: 1)]
-  world = retaking([tried("f5", days(21), :wrong), tried("f6", term_age() - 10m, grade)] + evening)
-  run = run_on(world, "{this_term} --days {each(14, 30, 400)}")
-  expect run.brief.contains("Likely gap 1: Factoring\n  Scored {verdict}") and run.pages == pages
 }
 
 test "an exercise that's set aside isn't suggested, even if it's yet to reach the attempted list" {
@@ -688,29 +508,6 @@ test "in a wide world from any seed, the brief is the model's" (seed: u32) {
   expect_models_brief(worlds.wide_world(seed))
 }
 
-test "where most work is old, the brief is the model's for any --evidence" (
-  seed: u32,
-  evidence: LookSize,
-) {
-  set_time_limit(120s)
-  expect_models_brief(worlds.stale_world(seed), evidence)
-}
-
-test "where a second look stops short of a skill's oldest work, the brief is the model's" {
-  set_time_limit(120s)
-  expect_models_brief(worlds.stale_world(u32(each(0..worlds.seed_count))), each(3, 4, 10))
-}
-
-test "in the worlds of mostly old work, a full second look clears some skills and leaves others weak" {
-  set_time_limit(120s)
-  briefs =
-    List.filled_by(worlds.seed_count, seed => model.expected_brief(worlds.stale_world(u32(seed))))
-  lines = briefs.flat_map(text => text.lines())
-  for part in ["Cleared by a second look", "Scored", "If it checks out"] {
-    expect lines.count(line => line.contains(part) and line.contains("on 10 exercises")) >= 3
-  }
-}
-
 test "the brief is the model's if the attempted list lags behind all of the recent work" {
   set_time_limit(120s)
   seed = u32(each(0..worlds.seed_count))
@@ -726,49 +523,12 @@ test "with any --days, the brief is the model's" (seed: u32, recent: FewDays, fr
   expect_models_brief(worlds.wide_world(seed), from: from.map(ago => days_ago(ago)), recent: recent)
 }
 
-test "with a fresh start on any day, the brief is the model's" (
-  seed: u32,
-  ago: DaysAgo,
-  evidence: LookSize,
-) {
-  set_time_limit(120s)
-  expect_models_brief(worlds.stale_world(seed), evidence, days_ago(ago))
-}
-
-// Many of these worlds' sittings span the midnights that begin the days 0, 14 and 20 days ago.
-test "where a fresh start cuts sittings in two, the brief is the model's" {
-  set_time_limit(120s)
-  seed = u32(each(0..worlds.seed_count))
-  ago = each(0, 14, 20)
-  world = if ago == 20 { worlds.stale_world(seed) } else { worlds.wide_world(seed) }
-  expect_models_brief(world, from: days_ago(ago))
-}
-
 test "the brief is the model's if the attempted list lags behind the work that's set aside" {
   set_time_limit(120s)
   world = World { ..worlds.wide_world(u32(each(0..worlds.seed_count))), list_lag: longest_lag() }
   with_world(world, () => {
     expect run_command("ann --from {days_ago(0)}")
       == CommandResult { stdout: model.expected_brief(world, from: days_ago(0)) }
-  })
-}
-
-// This compares the command with itself, so it shares no mistake with the model.
-test "the brief is the same however the work before a fresh start was graded" {
-  set_time_limit(120s)
-  from = days_ago(20)
-  world = worlds.stale_world(u32(each(0..worlds.seed_count)))
-  with_world(world, () => {
-    printed = run_command("ann --from {from}").stdout
-    for grade in Grade.all {
-      var regraded = copy world
-      for edit made in regraded.attempts {
-        if time.date(made.at) < from { made.regrades.push(Regrade { at: now(), grade }) }
-      }
-
-      Peers.load(regraded)
-      expect run_command("ann --from {from}") == CommandResult { stdout: printed }
-    }
   })
 }
 

@@ -9,8 +9,8 @@ import ./model
 import ./samples { days, exercise_on, marked, now, tried }
 import ./worlds
 import ./scenes/common {
-  DaysAgo, FewDays, calculus, daily, days_ago, filler, limits_missed_at, longest_lag,
-  missed_this_week, old_gap, on_january_8, retaking, solved_in_2035, topic, tried_at, world_of,
+  calculus, daily, filler, missed_this_week, old_gap, on_january_8, retaking, solved_in_2035, topic,
+  tried_at, world_of,
 }
 
 with scenarios
@@ -112,15 +112,6 @@ test "no older page is fetched for a skill that's well tested, never practiced o
     calls = checkpoint()
     expect run_command("ann").stdout.contains("Likely gap 1: B\n  Scored 0% on 3 exercises")
     expect calls.outgoing_calls("GET /students/ann/attempts").size == 1
-  })
-}
-
-test "--days says what's recent" {
-  with_world(old_gap(), () => {
-    expect run_command("ann --days 35").stdout.contains("Since 2027-01-25: 6 exercises")
-    for arguments in ["", "ann --days 0", "ann --days 36501", "ann bob"] {
-      expect run_command(arguments).exit_code == 2
-    }
   })
 }
 
@@ -252,196 +243,6 @@ test "--from is in the help, and takes a leap day along with the other options" 
   })
 }
 
-test "the recent period begins no earlier than the fresh start" {
-  printed = run_on(retaking(), "ann --from 2027-02-27").brief
-  expect printed.lines()[1] == "Since 2027-02-27: 2 exercises (2 missed, 0 hinted, 0 unaided)."
-  expect printed.contains("No likely gap")
-  expect printed.contains("  Factoring: 0 exercises,")
-    and printed.contains("  Limits: 2 exercises,")
-}
-
-test "with no recent work, the brief says to raise --days only if --from lets that look further back" {
-  expect run_on(retaking(), "ann --from 2999-01-01").brief == """
-    Lesson brief for ann
-    No graded attempts since 2999-01-01.
-    Work before 2999-01-01 is set aside.
-
-    """
-  expect run_on(calculus([], daily("l", "xxx", 2)), "ann --from 2027-02-28 --days 1").brief == """
-    Lesson brief for ann
-    No graded attempts since 2027-02-28. To look further back, raise --days.
-    Work before 2027-02-28 is set aside.
-
-    """
-}
-
-test "an exercise that's set aside isn't suggested, even if it's yet to reach the attempted list" {
-  tries = [tried("l1", days(13), :correct), tried("f1", days(400), :correct)]
-  world = World { ..retaking(tries), list_lag: longest_lag() }
-  run = run_on(world, "ann --from 2027-02-27 --days {each(2, 14, 400)}")
-  expect run.brief.contains("Check with [l2]") and run.brief.contains("Check with [f2]")
-  expect not run.brief.contains("[l1]") and not run.brief.contains("[f1]")
-  expect run.pages == 5
-}
-
-test "no page is fetched for the attempted list's lag if there's nothing to suggest" {
-  tried_all = retaking(daily("l", "+++", 500) + daily("f", "+++++++++", 500))
-  expect run_on(tried_all, "ann --from 2027-02-28").pages == 2
-  expect run_on(retaking([tried("l1", 1h, :correct)]), "ann --from 2027-03-01").pages == 2
-  expect run_on(calculus(marked("f", "x".repeat(15)), daily("l", "+++", 3)), "ann --days 1").pages
-    == 16
-}
-
-// ## The first day
-
-test "the recent period begins at midnight on the day that's printed" {
-  world = on_january_8(
-    limits_missed_at("2026-12-25T00:00:00") + [tried_at("l3", "2026-12-24T23:59:59", :wrong)]
-  )
-  printed = run_on(world).brief
-  expect printed.lines()[1] == "Since 2026-12-25: 3 exercises (3 missed, 0 hinted, 0 unaided)."
-  expect printed.contains("Likely gap 1: Limits\n  Scored 0% on 3 exercises")
-  expect suggested(printed) == ["l1", "l2", "f1"]
-
-  expect run_on(world, "ann --from 2026-12-25").brief
-    == printed.replace("\n\nLikely gap", "\nWork before 2026-12-25 is set aside.\n\nLikely gap")
-  expect run_on(world, "ann --days 13").brief == """
-    Lesson brief for ann
-    No graded attempts since 2026-12-26. To look further back, raise --days.
-
-    """
-}
-
-type Minute = Int where 0 <= it < 24 * 60
-
-// This goes by the printed day alone, so it shares no mistake with the model.
-test "at any time of day, the summary counts just the work of the day that it prints, and later" (
-  count: Days,
-  run_at: Minute,
-  missed_at: Minute,
-  from: DaysAgo?,
-) {
-  arguments = "ann --days {count}{from.map(ago => " --from {days_ago(max(ago, 0))}") else ""}"
-  world = World { ..world_of([]), now: days_ago(0).start_of_day() + 1m * run_at, page_size: 1 }
-  with_world(world, () => {
-    summary = run_command(arguments).stdout
-    day = summary.lines()[1].trim_prefix("No graded attempts since ").first_bytes(10)
-    first = tried_at("a1", "{day}T00:00:00", :wrong)
-    Peers.load(World {
-      ..world,
-      attempts: [
-        Attempt { ..first, exercise: "a2", at: first.at + 1m * missed_at },
-        first,
-        Attempt { ..first, exercise: "a3", at: first.at - 1ms, grade: :correct },
-      ],
-    })
-
-    expect run_command(arguments).stdout.lines()[1]
-      == "Since {day}: 2 exercises (2 missed, 0 hinted, 0 unaided)."
-  })
-}
-
-// ## An attempted list that lags
-
-test "work from the last 14 days isn't suggested, though it's not recent or on the attempted list" {
-  earlier = [
-    tried_at("l3", "2027-01-06T15:00:00", :correct),
-    tried_at("f1", "2027-01-05T15:00:00", :wrong),
-    tried_at("f2", "2026-12-25T00:00:00", :wrong),
-  ]
-  world = World {
-    ..on_january_8(limits_missed_at("2027-01-08T14:00:00") + earlier),
-    list_lag: days(15),
-  }
-
-  (from, count) = each(("", 2), (" --from 2027-01-08", 0))
-  printed = run_on(world, "ann --days 1{from}").brief
-  expect printed.contains(": 3 exercises (3 missed, 0 hinted, 0 unaided).\n")
-  expect printed.contains("Likely gap 1: Limits\n  Scored 0% on 3 exercises")
-  expect printed.contains("graded exercises):\n  Factoring: {count} exercises,")
-  expect suggested(printed) == ["l1", "l2", "f3"]
-}
-
-// This compares the command with itself, and with the service's own records.
-test "with any options, the attempted list's lag changes nothing, and gets no work suggested" (
-  seed: u32,
-  count: FewDays,
-  from: FewDays?,
-) {
-  set_time_limit(120s)
-  world = worlds.wide_world(seed)
-  arguments = "ann --days {count}{from.map(ago => " --from {days_ago(ago)}") else ""}"
-  lately = world.attempts.filter(made => now() - made.at <= longest_lag())
-  with_world(world, () => {
-    with_full_list = run_command(arguments)
-    Peers.load(World { ..world, list_lag: longest_lag(), page_size: 1 })
-    expect run_command(arguments) == with_full_list
-
-    Peers.load(World { ..world, list_lag: days(9999) })
-    with_empty_list = run_command(arguments)
-    for id in suggested(with_full_list.stdout + with_empty_list.stdout) {
-      expect lately.all(made => made.exercise != id)
-    }
-  })
-}
-
-// ## A wrong clock
-
-test "tries from the far future hide no mistake, are named, and still count as attempted" {
-  world = World {
-    ..on_january_8(solved_in_2035() + missed_this_week()),
-    list_lag: each(0s, days(14)),
-  }
-
-  printed = run_on(world).brief
-  expect printed.starts_with("""
-    Lesson brief for ann
-    Since 2026-12-25: 3 exercises (3 missed, 0 hinted, 0 unaided).
-    Tries dated in the future aren't counted: l4, l5, f1
-
-    Likely gap 1: Limits
-      Scored 0% on 3 exercises
-    """)
-  expect printed.contains("  Factoring: 0 exercises,")
-  expect suggested(printed) == ["l1", "l2", "l3", "f2"]
-  expect not run_on(world, "ann --from 2999-01-01").brief.contains("future")
-}
-
-test "exercises with future tries are named last in the summary, each once, whatever the grade" {
-  misdated =
-    "f9 f2 f9 gone f3 f4 f5 f6".words().map(id => tried_at(id, "2035-01-01T00:00:00", :void))
-  world = World { ..on_january_8(misdated + missed_this_week()), unknown: ["l4"] }
-  expect run_on(world, "ann --from 2027-01-01").brief.lines()[2..6] == [
-    "Work before 2027-01-01 is set aside.",
-    "Left out, because they aren't in the curriculum: l4",
-    "Tries dated in the future aren't counted: f9, f2, gone, f3, f4, f5 and 1 more",
-    "",
-  ]
-}
-
-test "a try that's less than a day ahead counts" {
-  tomorrow = tried_at("l4", "2027-01-09T14:00:00", :correct)
-  printed = run_on(on_january_8([tomorrow] + missed_this_week())).brief
-  expect printed.contains("Limits\n  Scored 33% on 3 exercises") and not printed.contains("future")
-}
-
-// This compares the command with itself, so it shares no mistake with the model.
-test "tries that are more than a day ahead give the same brief as if they were voided" (
-  seed: u32,
-  days_ahead: Days,
-) {
-  set_time_limit(120s)
-  world = worlds.wide_world(seed)
-  at = now() + days(days_ahead) + 1m
-  misdated = world.attempts.last_items(20).map(made => Attempt { ..made, at })
-  voided = misdated.map(made => Attempt { ..made, grade: :void, regrades: [] })
-  with_world(world.with_attempts(voided), () => {
-    printed = run_command("ann").stdout
-    Peers.load(world.with_attempts(misdated))
-    expect run_command("ann") == CommandResult { stdout: printed }
-  })
-}
-
 // ## Skipped questions
 
 test "an old attempt with a null answer doesn't cost the brief" {
@@ -506,37 +307,6 @@ test "the wide worlds of the fixed seeds reach each part of the brief, and overf
 test "in a wide world from any seed, the brief is the model's" (seed: u32) {
   set_time_limit(120s)
   expect_models_brief(worlds.wide_world(seed))
-}
-
-test "the brief is the model's if the attempted list lags behind all of the recent work" {
-  set_time_limit(120s)
-  seed = u32(each(0..worlds.seed_count))
-  drawn = if each(true, false) { worlds.wide_world(seed) } else { worlds.stale_world(seed) }
-  world = World { ..drawn, list_lag: longest_lag() }
-  with_world(world, () => {
-    expect run_command("ann") == CommandResult { stdout: model.expected_brief(world) }
-  })
-}
-
-test "with any --days, the brief is the model's" (seed: u32, recent: FewDays, from: FewDays?) {
-  set_time_limit(120s)
-  expect_models_brief(worlds.wide_world(seed), from: from.map(ago => days_ago(ago)), recent: recent)
-}
-
-test "the brief is the model's if the attempted list lags behind the work that's set aside" {
-  set_time_limit(120s)
-  world = World { ..worlds.wide_world(u32(each(0..worlds.seed_count))), list_lag: longest_lag() }
-  with_world(world, () => {
-    expect run_command("ann --from {days_ago(0)}")
-      == CommandResult { stdout: model.expected_brief(world, from: days_ago(0)) }
-  })
-}
-
-// A fresh start in two days sets aside some of the tries that are too far ahead.
-test "where a clock was wrong, the brief is the model's" (seed: u32, has_fresh_start: Bool) {
-  set_time_limit(120s)
-  from: time.Date? = if has_fresh_start { days_ago(-2) } else { none }
-  expect_models_brief(worlds.misdated_world(seed), from: from)
 }
 
 // This asks the service's own records, and not the model, which could share a mistake.

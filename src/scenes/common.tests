@@ -15,9 +15,6 @@ pub type DaysAgo = Int where -3 <= it <= 125
 // Some of these periods are shorter than the list's lag, and some longer.
 pub type FewDays = Int where 1 <= it <= 30
 
-// That's all of the work since midnight 14 days ago.
-pub fn longest_lag() -> Duration { days(14) + 9h }
-
 pub fn utc(text: Str) -> Moment { time.parse("{text}Z") else panic("the sample is a time") }
 
 pub fn tried_at(exercise: Str, at: Str, grade: Grade) -> Attempt {

@@ -1,0 +1,76 @@
+// Tries that are dated in the future, as by a wrong clock.
+import time
+import server/scenarios { CommandResult, Peers, run_command }
+import /src/attempts { Attempt }
+import /src/fake_services { Services, World }
+import /src/main { Days, expect_models_brief, run_on, suggested, with_world }
+import /src/samples { days, now }
+import /src/worlds
+import ./common { days_ago, missed_this_week, on_january_8, solved_in_2035, tried_at }
+
+with scenarios
+with Peers = Services {}
+
+test "tries from the far future hide no mistake, are named, and still count as attempted" {
+  world = World {
+    ..on_january_8(solved_in_2035() + missed_this_week()),
+    list_lag: each(0s, days(14)),
+  }
+
+  printed = run_on(world).brief
+  expect printed.starts_with("""
+    Lesson brief for ann
+    Since 2026-12-25: 3 exercises (3 missed, 0 hinted, 0 unaided).
+    Tries dated in the future aren't counted: l4, l5, f1
+
+    Likely gap 1: Limits
+      Scored 0% on 3 exercises
+    """)
+  expect printed.contains("  Factoring: 0 exercises,")
+  expect suggested(printed) == ["l1", "l2", "l3", "f2"]
+  expect not run_on(world, "ann --from 2999-01-01").brief.contains("future")
+}
+
+test "exercises with future tries are named last in the summary, each once, whatever the grade" {
+  misdated =
+    "f9 f2 f9 gone f3 f4 f5 f6".words().map(id => tried_at(id, "2035-01-01T00:00:00", :void))
+  world = World { ..on_january_8(misdated + missed_this_week()), unknown: ["l4"] }
+  expect run_on(world, "ann --from 2027-01-01").brief.lines()[2..6] == [
+    "Work before 2027-01-01 is set aside.",
+    "Left out, because they aren't in the curriculum: l4",
+    "Tries dated in the future aren't counted: f9, f2, gone, f3, f4, f5 and 1 more",
+    "",
+  ]
+}
+
+test "a try that's less than a day ahead counts" {
+  tomorrow = tried_at("l4", "2027-01-09T14:00:00", :correct)
+  printed = run_on(on_january_8([tomorrow] + missed_this_week())).brief
+  expect printed.contains("Limits\n  Scored 33% on 3 exercises") and not printed.contains("future")
+}
+
+// ## In generated worlds
+
+// This compares the command with itself, so it shares no mistake with the model.
+test "tries that are more than a day ahead give the same brief as if they were voided" (
+  seed: u32,
+  days_ahead: Days,
+) {
+  set_time_limit(120s)
+  world = worlds.wide_world(seed)
+  at = now() + days(days_ahead) + 1m
+  misdated = world.attempts.last_items(20).map(made => Attempt { ..made, at })
+  voided = misdated.map(made => Attempt { ..made, grade: :void, regrades: [] })
+  with_world(world.with_attempts(voided), () => {
+    printed = run_command("ann").stdout
+    Peers.load(world.with_attempts(misdated))
+    expect run_command("ann") == CommandResult { stdout: printed }
+  })
+}
+
+// A fresh start in two days sets aside some of the tries that are too far ahead.
+test "where a clock was wrong, the brief is the model's" (seed: u32, has_fresh_start: Bool) {
+  set_time_limit(120s)
+  from: time.Date? = if has_fresh_start { days_ago(-2) } else { none }
+  expect_models_brief(worlds.misdated_world(seed), from: from)
+}

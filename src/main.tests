@@ -1,20 +1,16 @@
-// Runs the real main against fake services, on a simulated network and clock.
+// Runs the real main against fake services, on a simulated network and clock. The command line
+// and the settings are tested here, and each other subject has a file in scenes/.
 import time
-import server/scenarios {
-  Behavior, CommandResult, Peers, checkpoint, peer_address, run_command, set_peer_behavior,
-}
-import ./attempts { Attempt, Grade, Regrade }
+import server/scenarios { CommandResult, Peers, checkpoint, peer_address, run_command }
 import ./fake_services { Services, World }
 import ./model
-import ./samples { days, exercise_on, marked, now, tried }
-import ./worlds
-import ./scenes/common {
-  calculus, daily, filler, missed_this_week, old_gap, on_january_8, retaking, solved_in_2035, topic,
-  tried_at, world_of,
-}
+import ./samples { now }
+import ./scenes/common { old_gap, only_limits }
 
 with scenarios
 with Peers = Services {}
+
+// ## Running the command
 
 fn address_setting(peer: Str) -> Text { "{peer.upper_ascii()}_URL={peer_address(peer)}" }
 
@@ -70,48 +66,19 @@ pub fn expect_models_brief(
   })
 }
 
-test "paging goes just far enough to find an old gap, and no older attempted work is suggested" {
-  with_world(old_gap(), () => {
-    calls = checkpoint()
-    expect run_command("ann --evidence 3") == CommandResult {
-      stdout: """
-        Lesson brief for ann
-        Since 2027-02-15: 3 exercises (2 missed, 0 hinted, 1 unaided).
+// ## The command line
 
-        Likely gap 1: A
-          Scored 33% on 3 exercises since 2027-01-28 (2 missed, 0 hinted, 1 unaided).
-          Last practiced on 2027-01-30, so check it before you teach it.
-          Could explain 2 recent mistakes.
-          Also weak, and built on it: B
-          Example mistakes:
-            [a1] Solve a1
-              answered "wrong answer" on 2027-01-30
-            [a3] Solve a3
-              answered "wrong answer" on 2027-01-28 (2 tries in that sitting)
-          Mistakes in later skills:
-            [b1] Solve b1
-              answered "wrong answer" on 2027-03-01
-            [b2] Solve b2
-              answered "wrong answer" on 2027-03-01
-          Check with [a5] Solve a5
-          Check with [a6] Solve a6
-          If it checks out, try next: B (33% on 3 exercises)
-            Check with [b4] Solve b4
-
-        """,
-    }
-
-    expect calls.outgoing_calls("GET /students/ann/attempts").size == 4
-  })
-}
-
-test "no older page is fetched for a skill that's well tested, never practiced or beside the point" {
-  recent = marked("b", "xxx") + marked("a", each("", "+++")) + [tried("z2", 1h, :correct)]
-  older = List.filled(30, tried("b4", days(40), :correct)) + filler(1, days(50))
-  with_world(World { ..world_of(recent + older), page_size: 10 }, () => {
-    calls = checkpoint()
-    expect run_command("ann").stdout.contains("Likely gap 1: B\n  Scored 0% on 3 exercises")
-    expect calls.outgoing_calls("GET /students/ann/attempts").size == 1
+test "a wrong command line is refused with the reason, before the settings are checked" {
+  (arguments, reason) = each(
+    ("", "STUDENT"),
+    (`""`, "empty"),
+    ("ann --weeks 2", "--weeks"),
+    ("ann --days ten", "integer"),
+    ("--days=7 --evidence=5 --from=2999-01-01 ann", "PRACTICE_URL"),
+  )
+  scenarios.run(main, autostart: false, () => {
+    run = run_command(arguments)
+    expect run.exit_code == 2 and run.stdout == "" and run.stderr.contains(reason)
   })
 }
 
@@ -138,82 +105,12 @@ test "any --evidence but 3 to 50 is refused with the range" {
   })
 }
 
-test "a wrong command line is refused with the reason, before the settings are checked" {
-  (arguments, reason) = each(
-    ("", "STUDENT"),
-    (`""`, "empty"),
-    ("ann --weeks 2", "--weeks"),
-    ("ann --days ten", "integer"),
-    ("--days=7 --evidence=5 --from=2999-01-01 ann", "PRACTICE_URL"),
-  )
-  scenarios.run(main, autostart: false, () => {
-    run = run_command(arguments)
-    expect run.exit_code == 2 and run.stdout == "" and run.stderr.contains(reason)
-  })
-}
-
 test "the help lists --evidence" {
   scenarios.run(main, autostart: false, () => {
     help = run_command("--help").stdout
     expect help.contains("--evidence N") and help.contains("(3 to 50) (10 by default)")
   })
 }
-
-test "a regrade can close a gap, or leave too little evidence for one" {
-  (grade, verdict) = each((Grade.correct, "Looks solid: A"), (Grade.void, "A: 2 exercises"))
-  regraded = Attempt { ..tried("a3", 2h, :wrong), regrades: [Regrade { at: now(), grade }] }
-  with_world(world_of(marked("a", "x+") + [regraded]), () => {
-    printed = run_command("ann").stdout
-    expect printed.contains("No likely gap") and printed.contains(verdict)
-    expect not printed.contains("[a3]")
-  })
-}
-
-test "a voided try doesn't hide an older graded one, at any page size" {
-  older = filler(5, days(20)) + [tried("a3", days(30), :wrong)]
-  tries = marked("a", "xx") + [tried("a3", 2h, :void)] + older
-  with_world(World { ..world_of(tries), page_size: each(1, 4, 100) }, () => {
-    expect run_command("ann").stdout.contains("Likely gap 1: A\n  Scored 0% on 3 exercises")
-  })
-}
-
-test "an exercise that its skill no longer lists still counts, and an unknown one is named" {
-  tries = marked("a", "x+") + [tried("retired", 1h, :wrong), tried("gone", 1h, :wrong)]
-  with_world(World { ..world_of(tries), unlisted: [exercise_on("retired", ["a"])] }, () => {
-    printed = run_command("ann").stdout
-    expect printed.contains("Likely gap 1: A") and printed.contains("in the curriculum: gone\n")
-  })
-}
-
-test "an exercise that's said to be left out isn't counted, though its skill still lists it" {
-  with_world(World { ..world_of(marked("a", "xxx")), unknown: ["a1"] }, () => {
-    printed = run_command("ann").stdout
-    expect printed.contains("in the curriculum: a1\n") and not printed.contains("[a1]")
-    expect printed.contains("No likely gap") and printed.contains("A: 2 exercises")
-  })
-}
-
-test "a token goes to its own service and nowhere else" {
-  with_world(old_gap(), () => {
-    calls = checkpoint()
-    expect run_command("PRACTICE_TOKEN=placeholder-token ann").exit_code == 0
-    for call in calls.outgoing_calls("GET") {
-      expect call.contains("placeholder-token") == call.contains("/students/")
-    }
-  })
-}
-
-// ## The second look
-
-test "the skill to try next is the earliest, and not the first that's named" {
-  later = daily("c", "xxx", 1) + daily("l", "xxx", 15)
-  printed = run_on(calculus(daily("f", "xxx", 20), later)).brief
-  expect printed.contains("Likely gap 1: Factoring\n")
-  expect printed.contains("Also weak, and built on it: Continuity, Limits\n")
-  expect printed.contains("If it checks out, try next: Limits (0% on 3 exercises)\n")
-}
-
-// ## A fresh start
 
 test "any --from but a real day is refused with the form" {
   value = each(
@@ -243,88 +140,7 @@ test "--from is in the help, and takes a leap day along with the other options" 
   })
 }
 
-// ## Skipped questions
-
-test "an old attempt with a null answer doesn't cost the brief" {
-  tries = missed_this_week() + [tried_at("l3", "2026-12-19T15:00:00", :correct)]
-  skipped = Attempt { ..tried_at("c1", "2025-08-26T15:00:00", :wrong), answer: "" }
-  world = World { ..on_january_8(tries + [skipped]), empty_answer: `"answer":null,` }
-  expect run_on(world).brief == run_on(on_january_8(tries)).brief
-}
-
-test "a null or missing answer is shown as an empty one" {
-  var tries = missed_this_week()
-  for at in 0..2 { tries[at].answer = "" }
-  world = World {
-    ..on_january_8(solved_in_2035() + tries),
-    empty_answer: each(`"answer":null,`, ""),
-  }
-
-  printed = run_on(world).brief
-  expect printed.contains("Likely gap 1: Limits\n  Scored 0% on 3 exercises")
-  expect printed.contains(`answered "" on 2027-01-07`)
-    and printed.contains(`answered "" on 2027-01-06`)
-}
-
-// ## Against the model
-
-test "at any page size, the brief is that of a model that sees everything" (plan: worlds.Plan) {
-  expect_models_brief(plan.world())
-}
-
-test "in the wide worlds of the fixed seeds, the brief is the model's" {
-  set_time_limit(120s)
-  expect_models_brief(worlds.wide_world(u32(each(0..worlds.seed_count))))
-}
-
-test "the wide worlds of the fixed seeds reach each part of the brief, and overflow each list" {
-  set_time_limit(120s)
-  briefs =
-    List.filled_by(worlds.seed_count, seed => model.expected_brief(worlds.wide_world(u32(seed))))
-  lines = briefs.flat_map(text => text.lines())
-  for part in [
-    "No graded attempts",
-    "No likely gap",
-    "Likely gap 3",
-    "Last practiced",
-    "Mistakes in later skills",
-    "If it checks out",
-    "Not explained by a gap",
-    "tries in that sitting",
-    "No unseen exercise",
-    "Cleared by a second look",
-  ] {
-    expect lines.any(line => line.contains(part))
-  }
-
-  for list in ["Left out", "Also weak", "Other likely gaps", "Also:", "Looks solid"] {
-    expect lines.any(line => line.contains(list) and line.ends_with(" more"))
-    expect lines.any(line => line.contains(list) and not line.ends_with(" more"))
-  }
-}
-
-// `stet test --for` goes on to new worlds by this one.
-test "in a wide world from any seed, the brief is the model's" (seed: u32) {
-  set_time_limit(120s)
-  expect_models_brief(worlds.wide_world(seed))
-}
-
-// This asks the service's own records, and not the model, which could share a mistake.
-test "each example is an answer that the student gave to that exercise, on that day" {
-  set_time_limit(120s)
-  world = worlds.wide_world(u32(each(0..worlds.seed_count)))
-  records = world.attempts.map(attempt => {
-    "[{attempt.exercise}] Solve {attempt.exercise}\n"
-      + "      answered \"{attempt.answer else ""}\" on {time.date(attempt.at)}"
-  })
-
-  with_world(world, () => {
-    printed = run_command("ann").stdout
-    expect records.sum(record => printed.count(record)) == printed.count("answered")
-  })
-}
-
-// ## Failures
+// ## The settings
 
 test "a missing setting is named" {
   scenarios.run(main, autostart: false, () => {
@@ -340,9 +156,14 @@ test "the curriculum's address is needed as well as the practice service's" {
   })
 }
 
-// Here Limits has no prerequisite.
-fn only_limits() -> World {
-  World { skills: [topic("Limits", 6, [])], attempts: retaking().attempts.first_items(3) }
+test "a token goes to its own service and nowhere else" {
+  with_world(old_gap(), () => {
+    calls = checkpoint()
+    expect run_command("PRACTICE_TOKEN=placeholder-token ann").exit_code == 0
+    for call in calls.outgoing_calls("GET") {
+      expect call.contains("placeholder-token") == call.contains("/students/")
+    }
+  })
 }
 
 test "every call carries its own service's token, or none if it has none" {
@@ -362,24 +183,5 @@ test "every call carries its own service's token, or none if it has none" {
         expect not call.contains("token-for-")
       }
     }
-  })
-}
-
-test "an exercise that the curriculum answers 410 for is named and left out" {
-  with_world(only_limits(), () => {
-    set_peer_behavior("curriculum", Behavior { path: "/exercises/l5", response: :status(410) })
-    run = run_command("ann")
-    expect run.exit_code == 0
-    expect run.stdout.lines()[1..3] == [
-      "Since 2027-02-15: 2 exercises (2 missed, 0 hinted, 0 unaided).",
-      "Left out, because they aren't in the curriculum: l5",
-    ]
-    expect run.stdout.contains("No likely gap")
-    expect run.stdout.ends_with("""
-      Untested (fewer than 3 graded exercises):
-        Limits: 2 exercises, needed in 2 recent mistakes
-          Check with [l1] Solve l1
-
-      """)
   })
 }

@@ -96,3 +96,8 @@ pub fn solved_in_2035() -> List<Attempt> {
     tried_at("f1", "2035-01-01T00:00:00", :correct),
   ]
 }
+
+// Here Limits has no prerequisite.
+pub fn only_limits() -> World {
+  World { skills: [topic("Limits", 6, [])], attempts: retaking().attempts.first_items(3) }
+}

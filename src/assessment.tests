@@ -1,5 +1,5 @@
 import ./attempts { Attempt }
-import ./samples { days, history_of, marked, now, skill_of, tried }
+import ./samples { daily, days, history_of, marked, now, skill_of, tried }
 
 fn since() -> Moment { now() - days(14) }
 
@@ -36,10 +36,8 @@ test "old work only makes up the number, newest first" {
 
 // The marks before the slash are recent. Each of the others is a day older than the one before.
 fn story(marks: Str) -> List<Attempt> {
-  recent = marks.cut('/').0.size
-  var tries = marked("a", marks.replace("/", ""))
-  for at in recent..tries.size { tries[at].at = now() - days(15 + at) }
-  tries
+  (recent, older) = marks.cut('/')
+  marked("a", recent) + daily("a", older else "", 15 + recent.size, first: recent.size + 1)
 }
 
 fn verdict(marks: Str, look_size: LookSize = 10) -> (Standing, Int) {

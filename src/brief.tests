@@ -90,8 +90,7 @@ test "cleared skills are listed like solid ones, and keep their scores if their 
   ids = "g f e d c b a".words().list()
   var map = ids.map(id => skill_of(id)) + [skill_of("z", ids.map(id => skills.SkillId(id)))]
   map[6].name = "A".repeat(600)
-  older =
-    ids.flat_map(id => marked(id, "xx+++")).map(made => Attempt { ..made, at: made.at - days(20) })
+  older = ids.flat_map(id => marked(id, "xx+++", days(20)))
   expect write("ann", survey_of(map, marked("z", "x++") + older)).ends_with(
     "\n\nCleared by a second look: {"A".repeat(500)}… (60% on 5 exercises), "
       + "B C D E F".words().map(name => "{name} (60% on 5 exercises)").join(", ")

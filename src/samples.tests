@@ -27,10 +27,11 @@ pub fn exercise_on(id: Str, skills: [SkillId]) -> Exercise {
   Exercise { id, prompt: "Solve {id}", skills }
 }
 
-// The skill "a" has the exercises "a1" to "a6".
-pub fn skill_of(id: Str, prerequisites: [SkillId] = []) -> Skill {
-  exercises = List.filled_by(6, index => exercise_on("{id}{index + 1}", [id]))
-  Skill { id, name: id.upper_ascii(), prerequisites, exercises }
+// The skill "limits" is named "Limits", and has the exercises "l1", "l2" and so on.
+pub fn skill_of(id: Str, prerequisites: [SkillId] = [], count: Size = 6) -> Skill {
+  letter = id.first_bytes(1)
+  exercises = List.filled_by(count, index => exercise_on("{letter}{index + 1}", [id]))
+  Skill { id, name: letter.upper_ascii() + id.trim_prefix(letter), prerequisites, exercises }
 }
 
 // Here an exercise's only skill is the first letter of its id.
@@ -53,11 +54,26 @@ pub fn survey_of(map: [Skill], newest_first: [Attempt]) -> Survey {
   }
 }
 
-// Recent attempts at a skill's first exercises: x was missed, h hinted, and + solved unaided.
-pub fn marked(skill: Str, marks: Str) -> List<Attempt> {
-  List.filled_by(marks.size, at => match marks[at] {
-    'x' => tried("{skill}{at + 1}", 1h, :wrong)
-    'h' => tried("{skill}{at + 1}", 1h, :correct, hints: 1)
-    else => tried("{skill}{at + 1}", 1h, :correct)
+// Attempts at a skill's exercises, numbered from `first`: x was missed, h hinted, and + solved
+// unaided. Each was made `apart` earlier than the one before it.
+pub fn marked(
+  letter: Str,
+  marks: Str,
+  ago: Duration = 1h,
+  apart: Duration = 0s,
+  first: Int = 1,
+) -> List<Attempt> {
+  List.filled_by(marks.size, at => {
+    grade: Grade = if marks[at] == 'x' { :wrong } else { :correct }
+    tried(
+      "{letter}{first + at}",
+      ago + apart * at,
+      grade,
+      hints: if marks[at] == 'h' { 1 } else { 0 },
+    )
   })
+}
+
+pub fn daily(letter: Str, marks: Str, days_ago: Int, first: Int = 1) -> List<Attempt> {
+  marked(letter, marks, days(days_ago), days(1), first)
 }

@@ -3,11 +3,9 @@ import server/scenarios { CommandResult, Peers, run_command }
 import /src/fake_services { Services, World }
 import /src/main { run_on, suggested, with_world }
 import /src/model
-import /src/samples { days, marked, now, tried }
+import /src/samples { daily, days, marked, now, tried }
 import /src/worlds
-import ./common {
-  FewDays, calculus, daily, days_ago, limits_missed_at, on_january_8, retaking, tried_at,
-}
+import ./common { FewDays, calculus, days_ago, limits_missed_at, on_january_8, retaking, tried_at }
 
 with scenarios
 with Peers = Services {}

@@ -2,8 +2,7 @@
 import time
 import /src/attempts { Attempt, Grade }
 import /src/fake_services { World }
-import /src/samples { days, exercise_on, marked, now, skill_of, tried }
-import /src/skills { Skill, SkillId }
+import /src/samples { daily, days, marked, now, skill_of, tried }
 
 // ## Dates
 
@@ -44,26 +43,12 @@ pub fn old_gap() -> World {
   world_of(marked("b", "xx+") + older + ancient)
 }
 
-// Its exercises are numbered after the first letter of its name.
-pub fn topic(name: Str, count: Size, prerequisites: [SkillId]) -> Skill {
-  id = name.lower_ascii()
-  exercises = List.filled_by(count, at => exercise_on("{id.first_bytes(1)}{at + 1}", [id]))
-  Skill { id, name, prerequisites, exercises }
-}
-
-// Each exercise was tried a day before the one numbered before it.
-pub fn daily(letter: Str, marks: Str, first_days_ago: Int) -> List<Attempt> {
-  var tries = marked(letter, marks)
-  for at in 0..tries.size { tries[at].at = now() - days(first_days_ago + at) }
-  tries
-}
-
 pub fn calculus(factoring: List<Attempt>, later: List<Attempt> = daily("l", "xxx", 1)) -> World {
   World {
     skills: [
-      topic("Factoring", 15, []),
-      topic("Limits", 6, ["factoring"]),
-      topic("Continuity", 6, ["limits"]),
+      skill_of("factoring", count: 15),
+      skill_of("limits", ["factoring"]),
+      skill_of("continuity", ["limits"]),
     ],
     attempts: (factoring + later).sorted_by(attempt => now() - attempt.at),
     page_size: 1,
@@ -99,5 +84,5 @@ pub fn solved_in_2035() -> List<Attempt> {
 
 // Here Limits has no prerequisite.
 pub fn only_limits() -> World {
-  World { skills: [topic("Limits", 6, [])], attempts: retaking().attempts.first_items(3) }
+  World { skills: [skill_of("limits")], attempts: retaking().attempts.first_items(3) }
 }

@@ -5,8 +5,8 @@ import server/scenarios {
 import /src/fake_services { Services, Trouble, World, too_many_requests }
 import /src/main { expect_refusal, run_on, suggested, with_world }
 import /src/model
-import /src/samples { marked }
-import ./common { filler, missed_this_week, old_gap, on_january_8, topic, tried_at, world_of }
+import /src/samples { marked, skill_of }
+import ./common { filler, missed_this_week, old_gap, on_january_8, tried_at, world_of }
 
 with scenarios
 with Peers = Services {}
@@ -46,7 +46,7 @@ test "a call that's waiting out a rate limit isn't crowded out by the calls that
   set_time_limit(120s)
   (count, calls_a_second) = each((80, 1), (400, 5))
   world = World {
-    skills: [topic("Factoring", count, [])],
+    skills: [skill_of("factoring", count: count)],
     attempts: marked("f", "x".repeat(count)),
     page_size: 1000,
     calls_a_second,

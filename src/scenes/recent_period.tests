@@ -3,10 +3,11 @@ import server/scenarios { Peers, run_command }
 import /src/attempts { Attempt }
 import /src/fake_services { Services, World }
 import /src/main { Days, expect_models_brief, run_on, suggested, with_world }
+import /src/samples { daily }
 import /src/worlds
 import ./common {
-  DaysAgo, FewDays, calculus, daily, days_ago, limits_missed_at, old_gap, on_january_8, retaking,
-  tried_at, world_of,
+  DaysAgo, FewDays, calculus, days_ago, limits_missed_at, old_gap, on_january_8, retaking, tried_at,
+  world_of,
 }
 
 with scenarios

@@ -4,8 +4,9 @@ import /src/assessment { LookSize }
 import /src/fake_services { Services, World }
 import /src/main { expect_models_brief, expect_refusal, run_on, with_world }
 import /src/model
+import /src/samples { daily }
 import /src/worlds
-import ./common { calculus, daily }
+import ./common { calculus }
 
 with scenarios
 with Peers = Services {}

@@ -4,8 +4,9 @@ import server/scenarios { Peers, run_command }
 import /src/fake_services { Services }
 import /src/main { expect_models_brief, run_on, with_world }
 import /src/model
+import /src/samples { daily }
 import /src/worlds
-import ./common { calculus, daily }
+import ./common { calculus }
 
 with scenarios
 with Peers = Services {}

@@ -3,7 +3,7 @@
 import time
 import ./attempts { Attempt, Grade }
 import ./fake_services { World }
-import ./samples { now }
+import ./samples { now, since_midnight }
 import ./skills { Exercise, Skill, SkillId }
 
 // ## The evidence
@@ -25,9 +25,6 @@ data Mark {
   tries: Int,
   latest_hint: Int?,  // its position among all of the attempts
 }
-
-// How long ago the day began that was this many days ago. The command starts at 09:00.
-fn to_midnight(days: Int) -> Duration { 24h * days + 9h }
 
 fn Mark.is_recent_mistake(self) -> Bool { @is_recent and @exercise is not none and @credit == 0 }
 
@@ -57,7 +54,7 @@ fn marks_of(world: World, from: time.Date?, days: Int) -> List<Mark> {
       id,
       exercise: world.exercise(id),
       at: tries[0].at,
-      is_recent: now() - tries[0].at <= to_midnight(days),
+      is_recent: now() - tries[0].at <= since_midnight(days),
       credit: if miss is not none { 0 } else if hint is not none { 50 } else { 100 },
       answer: miss?.answer else "",
       answered_at: miss?.at else tries[0].at,
@@ -154,7 +151,7 @@ pub fn expected_pages(
   tries = kept(world, from)
 
   // It takes one attempt from before a stretch of time to show that the stretch is whole.
-  var needed = tries.count(attempt => now() - attempt.at <= to_midnight(days) + 12h) + 1
+  var needed = tries.count(attempt => now() - attempt.at <= since_midnight(days) + 12h) + 1
   for mark in marks {
     if mark.is_recent {
       needed = max(needed, attempts_to_settle(mark, world, tries.size))
@@ -169,7 +166,7 @@ pub fn expected_pages(
     // The attempted list can't vouch for the last 14 days, whatever the options.
     if not verdict.unseen.is_empty() {
       needed =
-        max(needed, world.attempts.count(attempt => now() - attempt.at <= to_midnight(14)) + 1)
+        max(needed, world.attempts.count(attempt => now() - attempt.at <= since_midnight(14)) + 1)
     }
 
     // Only the end of the history shows that all of an exercise's tries were voided.
@@ -207,7 +204,7 @@ pub fn expected_brief(
   unknown = recent.filter(mark => mark.exercise is none).map(mark => mark.id)
   mistakes = marks.filter(mark => mark.is_recent_mistake())
 
-  usual = "{time.date(now() - to_midnight(days))}"
+  usual = "{time.date(now() - since_midnight(days))}"
   since = max(usual, from.map(day => "{day}") else "")
   advice = if since == usual { " To look further back, raise --days." } else { "" }
 

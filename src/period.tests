@@ -1,7 +1,7 @@
-import ./samples { days, now }
+import ./samples { days, now, since_midnight }
 
 test "a fresh start shortens the period only if it's later than the period would begin" {
-  usual = now() - days(14) - 9h
+  usual = now() - since_midnight(14)
   kept = Period(now(), days(14), time.date(usual - days(each(0, 1, 9999))))
   expect kept.since == usual and not kept.is_shortened
 

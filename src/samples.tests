@@ -5,10 +5,15 @@ import ./period { Period }
 import ./skills { Exercise, Skill, SkillId }
 import ./survey { Survey, Work }
 
+const time_of_day = 9h
+
 // This is when a simulated machine starts: 2027-03-01 at 09:00 UTC.
-pub fn now() -> Moment { Moment.from_seconds(1_803_891_600) }
+pub fn now() -> Moment { Moment.from_seconds(1_803_859_200) + time_of_day }
 
 pub fn days(count: Int) -> Duration { 24h * count }
+
+// The time since the start of the day that was this many days ago.
+pub fn since_midnight(days_ago: Int) -> Duration { days(days_ago) + time_of_day }
 
 pub fn tried(exercise: Str, ago: Duration, grade: Grade, hints: Size = 0) -> Attempt {
   Attempt { exercise, at: now() - ago, answer: "{grade} answer", grade, hints }

@@ -3,15 +3,15 @@ import server/scenarios { CommandResult, Peers, run_command }
 import /src/fake_services { Services, World }
 import /src/main { run_on, suggested, with_world }
 import /src/model
-import /src/samples { daily, days, marked, now, tried }
+import /src/samples { daily, days, marked, now, since_midnight, tried }
 import /src/worlds
 import ./common { FewDays, calculus, days_ago, limits_missed_at, on_january_8, retaking, tried_at }
 
 with scenarios
 with Peers = Services {}
 
-// That's all of the work since midnight 14 days ago.
-fn longest_lag() -> Duration { days(14) + 9h }
+// The list may lag by this much and no more.
+fn longest_lag() -> Duration { since_midnight(14) }
 
 test "work from the last 14 days isn't suggested, though it's not recent or on the attempted list" {
   earlier = [

@@ -5,7 +5,7 @@ import /src/assessment { LookSize }
 import /src/attempts { Grade, Regrade }
 import /src/fake_services { Services, World }
 import /src/main { expect_models_brief, run_on, with_world }
-import /src/samples { days, now, tried }
+import /src/samples { days, now, since_midnight, tried }
 import /src/worlds
 import ./common { DaysAgo, days_ago, retaking }
 
@@ -15,7 +15,7 @@ with Peers = Services {}
 const this_term = "ann --from 2027-01-30"  // That's 30 days ago.
 
 // How long ago this term's first day began.
-fn term_age() -> Duration { days(30) + 9h }
+fn term_age() -> Duration { since_midnight(30) }
 
 test "last year's misses make a gap unless they're set aside, even if one was regraded since" {
   var world = retaking()

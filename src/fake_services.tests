@@ -6,7 +6,6 @@ import ./samples { now }
 import ./skills { Exercise, Skill }
 
 pub data World {
-  now: Moment = now(),
   skills: List<Skill> = [],
   unlisted: List<Exercise> = [],   // exercises that can be looked up, even if no skill lists them
   unknown: List<ExerciseId> = [],  // exercises that can't be looked up, even if a skill lists them
@@ -24,7 +23,7 @@ pub data World {
 pub data Trouble { name: Text, answers: List<FakeResponse> }
 
 pub fn World.with_attempts(self, take more: List<Attempt>) -> World {
-  World { ..self, attempts: (more + @attempts).sorted_by(attempt => @now - attempt.at) }
+  World { ..self, attempts: (more + @attempts).sorted_by(attempt => now() - attempt.at) }
 }
 
 pub shared data Services {
@@ -77,7 +76,7 @@ fn World.practice(self, request: PeerRequest) -> Text? {
     ["GET", "students", "ann", "attempts"] =>
       page(@attempts, @page_size, request)?.replace(`"answer":"",`, @empty_answer)
     ["GET", "students", "ann", "exercises"] => {
-      listed = @attempts.filter(attempt => @list_lag == 0s or @now - attempt.at > @list_lag)
+      listed = @attempts.filter(attempt => @list_lag == 0s or now() - attempt.at > @list_lag)
       page(Set.of(listed.map(attempt => attempt.exercise)).keys(), @page_size, request)
     }
     else => none

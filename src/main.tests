@@ -4,7 +4,6 @@ import time
 import server/scenarios { CommandResult, Peers, checkpoint, peer_address, run_command }
 import ./fake_services { Services, World }
 import ./model
-import ./samples { now }
 import ./scenes/common { old_gap, only_limits }
 
 with scenarios
@@ -17,10 +16,7 @@ fn address_setting(peer: Str) -> Text { "{peer.upper_ascii()}_URL={peer_address(
 pub fn with_world(world: World, scene: fn()) {
   Peers.load(world)
   variables: [Str] = [address_setting("practice"), address_setting("curriculum")]
-  scenarios.run(main, autostart: false, settings: variables, () => {
-    scenarios.move_clock(world.now - now())
-    scene()
-  })
+  scenarios.run(main, autostart: false, settings: variables, scene)
 }
 
 pub data Run { brief: Text, pages: Int }

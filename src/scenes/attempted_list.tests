@@ -5,7 +5,7 @@ import /src/main { run_on, suggested, with_world }
 import /src/model
 import /src/samples { daily, days, marked, now, since_midnight, tried }
 import /src/worlds
-import ./common { FewDays, calculus, days_ago, limits_missed_at, on_january_8, retaking, tried_at }
+import ./common { FewDays, calculus, days_ago, limits_misses, retaking }
 
 with scenarios
 with Peers = Services {}
@@ -15,16 +15,12 @@ fn longest_lag() -> Duration { since_midnight(14) }
 
 test "work from the last 14 days isn't suggested, though it's not recent or on the attempted list" {
   earlier = [
-    tried_at("l3", "2027-01-06T15:00:00", :correct),
-    tried_at("f1", "2027-01-05T15:00:00", :wrong),
-    tried_at("f2", "2026-12-25T00:00:00", :wrong),
+    tried("l3", days(2), :correct),
+    tried("f1", days(3), :wrong),
+    tried("f2", since_midnight(14), :wrong),
   ]
-  world = World {
-    ..on_january_8(limits_missed_at("2027-01-08T14:00:00") + earlier),
-    list_lag: days(15),
-  }
-
-  (from, count) = each(("", 2), (" --from 2027-01-08", 0))
+  world = World { ..calculus(earlier, limits_misses(1h, apart: 0s)), list_lag: days(15) }
+  (from, count) = each(("", 2), (" --from 2027-03-01", 0))
   printed = run_on(world, "ann --days 1{from}").brief
   expect printed.contains(": 3 exercises (3 missed, 0 hinted, 0 unaided).\n")
   expect printed.contains("Likely gap 1: Limits\n  Scored 0% on 3 exercises")

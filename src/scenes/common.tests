@@ -1,6 +1,6 @@
 // The students, dates and drawn values that several subjects' scenes share.
 import time
-import /src/attempts { Attempt, Grade }
+import /src/attempts { Attempt }
 import /src/fake_services { World }
 import /src/samples { daily, days, marked, now, skill_of, tried }
 
@@ -13,12 +13,6 @@ pub type DaysAgo = Int where -3 <= it <= 125
 
 // Some of these periods are shorter than the list's lag, and some longer.
 pub type FewDays = Int where 1 <= it <= 30
-
-pub fn utc(text: Str) -> Moment { time.parse("{text}Z") else panic("the sample is a time") }
-
-pub fn tried_at(exercise: Str, at: Str, grade: Grade) -> Attempt {
-  Attempt { ..tried(exercise, 0s, grade), at: utc(at) }
-}
 
 // ## Students
 
@@ -43,46 +37,39 @@ pub fn old_gap() -> World {
   world_of(marked("b", "xx+") + older + ancient)
 }
 
-pub fn calculus(factoring: List<Attempt>, later: List<Attempt> = daily("l", "xxx", 1)) -> World {
+// Misses at l4, l5 and l6, which by default were 1, 2 and 3 days ago.
+pub fn limits_misses(ago: Duration = 24h, apart: Duration = 24h) -> List<Attempt> {
+  marked("l", "xxx", ago, apart, first: 4)
+}
+
+// Continuity builds on Limits, which builds on Factoring. The attempts may be given in any order.
+pub fn calculus(tries: List<Attempt>, misses: List<Attempt> = limits_misses()) -> World {
   World {
     skills: [
       skill_of("factoring", count: 15),
       skill_of("limits", ["factoring"]),
       skill_of("continuity", ["limits"]),
     ],
-    attempts: (factoring + later).sorted_by(attempt => now() - attempt.at),
+    attempts: (tries + misses).sorted_by(attempt => now() - attempt.at),
     page_size: 1,
   }
 }
 
 // This student missed six exercises in Factoring last year, and has solved one this term.
 pub fn retaking(more: List<Attempt> = []) -> World {
-  last_year = List.filled_by(6, at => tried("f{10 + at}", days(300 + at), :wrong))
-  limits = List.filled_by(3, at => tried("l{4 + at}", days(1 + at), :wrong))
-  calculus([tried("f4", days(20), :correct)] + last_year + more, limits)
-}
-
-pub fn on_january_8(take newest_first: List<Attempt>) -> World {
-  World { ..calculus([]), now: utc("2027-01-08T15:00:00"), attempts: newest_first }
-}
-
-pub fn limits_missed_at(at: Str) -> List<Attempt> {
-  List.filled_by(3, index => tried_at("l{4 + index}", at, :wrong))
-}
-
-pub fn missed_this_week() -> List<Attempt> {
-  List.filled_by(3, at => tried_at("l{4 + at}", "2027-01-0{7 - at}T15:00:00", :wrong))
+  last_year = daily("f", "xxxxxx", 300, first: 10)
+  calculus([tried("f4", days(20), :correct)] + last_year + more)
 }
 
 pub fn solved_in_2035() -> List<Attempt> {
   [
-    tried_at("l4", "2035-01-03T00:00:00", :correct),
-    tried_at("l5", "2035-01-02T00:00:00", :correct),
-    tried_at("f1", "2035-01-01T00:00:00", :correct),
+    tried("l4", days(-3002), :correct),
+    tried("l5", days(-3001), :correct),
+    tried("f1", days(-3000), :correct),
   ]
 }
 
 // Here Limits has no prerequisite.
 pub fn only_limits() -> World {
-  World { skills: [skill_of("limits")], attempts: retaking().attempts.first_items(3) }
+  World { skills: [skill_of("limits")], attempts: limits_misses() }
 }

@@ -4,23 +4,19 @@ import server/scenarios { CommandResult, Peers, run_command }
 import /src/attempts { Attempt }
 import /src/fake_services { Services, World }
 import /src/main { Days, expect_models_brief, run_on, suggested, with_world }
-import /src/samples { days, now }
+import /src/samples { days, now, tried }
 import /src/worlds
-import ./common { days_ago, missed_this_week, on_january_8, solved_in_2035, tried_at }
+import ./common { calculus, days_ago, solved_in_2035 }
 
 with scenarios
 with Peers = Services {}
 
 test "tries from the far future hide no mistake, are named, and still count as attempted" {
-  world = World {
-    ..on_january_8(solved_in_2035() + missed_this_week()),
-    list_lag: each(0s, days(14)),
-  }
-
+  world = World { ..calculus(solved_in_2035()), list_lag: each(0s, days(14)) }
   printed = run_on(world).brief
   expect printed.starts_with("""
     Lesson brief for ann
-    Since 2026-12-25: 3 exercises (3 missed, 0 hinted, 0 unaided).
+    Since 2027-02-15: 3 exercises (3 missed, 0 hinted, 0 unaided).
     Tries dated in the future aren't counted: l4, l5, f1
 
     Likely gap 1: Limits
@@ -32,11 +28,10 @@ test "tries from the far future hide no mistake, are named, and still count as a
 }
 
 test "exercises with future tries are named last in the summary, each once, whatever the grade" {
-  misdated =
-    "f9 f2 f9 gone f3 f4 f5 f6".words().map(id => tried_at(id, "2035-01-01T00:00:00", :void))
-  world = World { ..on_january_8(misdated + missed_this_week()), unknown: ["l4"] }
-  expect run_on(world, "ann --from 2027-01-01").brief.lines()[2..6] == [
-    "Work before 2027-01-01 is set aside.",
+  misdated = "f9 f2 f9 gone f3 f4 f5 f6".words().map(id => tried(id, days(-3000), :void))
+  world = World { ..calculus(misdated), unknown: ["l4"] }
+  expect run_on(world, "ann --from 2027-02-22").brief.lines()[2..6] == [
+    "Work before 2027-02-22 is set aside.",
     "Left out, because they aren't in the curriculum: l4",
     "Tries dated in the future aren't counted: f9, f2, gone, f3, f4, f5 and 1 more",
     "",
@@ -44,8 +39,8 @@ test "exercises with future tries are named last in the summary, each once, what
 }
 
 test "a try that's less than a day ahead counts" {
-  tomorrow = tried_at("l4", "2027-01-09T14:00:00", :correct)
-  printed = run_on(on_january_8([tomorrow] + missed_this_week())).brief
+  tomorrow = tried("l4", days(-1) + 1h, :correct)
+  printed = run_on(calculus([tomorrow])).brief
   expect printed.contains("Limits\n  Scored 33% on 3 exercises") and not printed.contains("future")
 }
 

@@ -5,15 +5,14 @@ import server/scenarios {
 import /src/fake_services { Services, Trouble, World, too_many_requests }
 import /src/main { expect_refusal, run_on, suggested, with_world }
 import /src/model
-import /src/samples { marked, skill_of }
-import ./common { filler, missed_this_week, old_gap, on_january_8, tried_at, world_of }
+import /src/samples { days, marked, skill_of }
+import ./common { calculus, filler, old_gap, world_of }
 
 with scenarios
 with Peers = Services {}
 
 test "a rate limit is waited out, and the brief is the same" {
-  factoring = List.filled_by(12, at => tried_at("f{at + 1}", "2027-01-04T15:00:00", :wrong))
-  world = on_january_8(missed_this_week() + factoring)
+  world = calculus(marked("f", "x".repeat(12), days(4)))
   printed = run_on(World { ..world, calls_a_second: 5, retry_after: each(none, 1) }).brief
   expect printed == run_on(world).brief
   expect printed.contains("Likely gap 1: Factoring\n  Scored 0% on 12 exercises")

@@ -1,14 +1,12 @@
 // Which work counts as recent.
+import time
 import server/scenarios { Peers, run_command }
 import /src/attempts { Attempt }
 import /src/fake_services { Services, World }
 import /src/main { Days, expect_models_brief, run_on, suggested, with_world }
-import /src/samples { daily }
+import /src/samples { days, now, since_midnight, tried }
 import /src/worlds
-import ./common {
-  DaysAgo, FewDays, calculus, days_ago, limits_missed_at, old_gap, on_january_8, retaking, tried_at,
-  world_of,
-}
+import ./common { DaysAgo, FewDays, calculus, days_ago, limits_misses, old_gap, retaking, world_of }
 
 with scenarios
 with Peers = Services {}
@@ -23,19 +21,18 @@ test "--days says what's recent" {
 }
 
 test "the recent period begins at midnight on the day that's printed" {
-  world = on_january_8(
-    limits_missed_at("2026-12-25T00:00:00") + [tried_at("l3", "2026-12-24T23:59:59", :wrong)]
-  )
+  just_before = tried("l3", since_midnight(14) + 1s, :wrong)
+  world = calculus([just_before], limits_misses(since_midnight(14), apart: 0s))
   printed = run_on(world).brief
-  expect printed.lines()[1] == "Since 2026-12-25: 3 exercises (3 missed, 0 hinted, 0 unaided)."
+  expect printed.lines()[1] == "Since 2027-02-15: 3 exercises (3 missed, 0 hinted, 0 unaided)."
   expect printed.contains("Likely gap 1: Limits\n  Scored 0% on 3 exercises")
   expect suggested(printed) == ["l1", "l2", "f1"]
 
-  expect run_on(world, "ann --from 2026-12-25").brief
-    == printed.replace("\n\nLikely gap", "\nWork before 2026-12-25 is set aside.\n\nLikely gap")
+  expect run_on(world, "ann --from 2027-02-15").brief
+    == printed.replace("\n\nLikely gap", "\nWork before 2027-02-15 is set aside.\n\nLikely gap")
   expect run_on(world, "ann --days 13").brief == """
     Lesson brief for ann
-    No graded attempts since 2026-12-26. To look further back, raise --days.
+    No graded attempts since 2027-02-16. To look further back, raise --days.
 
     """
 }
@@ -55,7 +52,7 @@ test "with no recent work, the brief says to raise --days only if --from lets th
     Work before 2999-01-01 is set aside.
 
     """
-  expect run_on(calculus([], daily("l", "xxx", 2)), "ann --from 2027-02-28 --days 1").brief == """
+  expect run_on(calculus([], limits_misses(days(2))), "ann --from 2027-02-28 --days 1").brief == """
     Lesson brief for ann
     No graded attempts since 2027-02-28. To look further back, raise --days.
     Work before 2027-02-28 is set aside.
@@ -73,11 +70,13 @@ test "at any time of day, the summary counts just the work of the day that it pr
   from: DaysAgo?,
 ) {
   arguments = "ann --days {count}{from.map(ago => " --from {days_ago(max(ago, 0))}") else ""}"
-  world = World { ..world_of([]), now: days_ago(0).start_of_day() + 1m * run_at, page_size: 1 }
+  world = World { ..world_of([]), page_size: 1 }
   with_world(world, () => {
+    scenarios.move_clock(1m * run_at - since_midnight(0))
     summary = run_command(arguments).stdout
     day = summary.lines()[1].trim_prefix("No graded attempts since ").first_bytes(10)
-    first = tried_at("a1", "{day}T00:00:00", :wrong)
+    midnight = time.parse("{day}T00:00:00Z") else panic("the summary gives a day")
+    first = tried("a1", now() - midnight, :wrong)
     Peers.load(World {
       ..world,
       attempts: [

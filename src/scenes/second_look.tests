@@ -38,15 +38,15 @@ test "a skill that stays weak after a second look is reported on that look's evi
         [f2] Solve f2
           answered "wrong answer" on 2027-02-08
       Mistakes in later skills:
-        [l1] Solve l1
+        [l4] Solve l4
           answered "wrong answer" on 2027-02-28
-        [l2] Solve l2
+        [l5] Solve l5
           answered "wrong answer" on 2027-02-27
       Check with [f13] Solve f13
       Check with [f14] Solve f14
       Check with [f15] Solve f15
       If it checks out, try next: Limits (0% on 3 exercises)
-        Check with [l4] Solve l4
+        Check with [l1] Solve l1
 
     """
 }

@@ -5,12 +5,17 @@ import ./attempts { Attempt, ExerciseId }
 import ./samples { now }
 import ./skills { Exercise, Skill }
 
+// The student's records and the curriculum. This is all that the model sees.
 pub data World {
   skills: List<Skill> = [],
   unlisted: List<Exercise> = [],   // exercises that can be looked up, even if no skill lists them
   unknown: List<ExerciseId> = [],  // exercises that can't be looked up, even if a skill lists them
   attempts: List<Attempt> = [],    // newest first
   page_size: Size = 2,
+}
+
+// How the services misbehave. By default, they don't.
+pub data Faults {
   list_lag: Duration = 0s,  // how long an attempt takes to reach the list of attempted exercises
   broken_page: Int? = none,  // where a page of attempts starts that always fails
   empty_answer: Text = `"answer":"",`,  // how an attempt's empty answer is sent
@@ -28,6 +33,7 @@ pub fn World.with_attempts(self, take more: List<Attempt>) -> World {
 
 pub shared data Services {
   world: World = World {},
+  faults: Faults = Faults {},
   admitted: Map<Text, List<Moment>> = Map(),  // each service's calls in the last second
   troubled_tries: List<Moment> = [],
 }
@@ -38,7 +44,7 @@ pub fn too_many_requests(retry_after: Int?) -> FakeResponse {
 }
 
 fn Services.admits(edit self, request: PeerRequest) -> Bool {
-  limit = @world.calls_a_second else return true
+  limit = @faults.calls_a_second else return true
   edit times = @admitted.get_or_insert(request.peer, [])
   times.retain(at => request.at - at < 1s)
   if times.size >= limit { return false }
@@ -47,22 +53,25 @@ fn Services.admits(edit self, request: PeerRequest) -> Bool {
   true
 }
 
-pub fn Services.load(edit self, take world: World) { @world = world }
+pub fn Services.load(edit self, take world: World, take faults: Faults = Faults {}) {
+  @world = world
+  @faults = faults
+}
 
 pub Services is Peers {
   fn respond(edit self, request: PeerRequest) -> FakeResponse {
-    if @world.trouble is some(trouble) and request.route.last() == trouble.name {
+    if @faults.trouble is some(trouble) and request.route.last() == trouble.name {
       @troubled_tries.push(request.at)
       if trouble.answers.get(@troubled_tries.size - 1) is some(answer) { return answer }
     }
 
-    if not @admits(request) { return too_many_requests(@world.retry_after) }
-    if request.route is [_, _, _, "attempts"] and page_start(request) == @world.broken_page {
+    if not @admits(request) { return too_many_requests(@faults.retry_after) }
+    if request.route is [_, _, _, "attempts"] and page_start(request) == @faults.broken_page {
       return FakeResponse { status: 500 }
     }
 
     body = if request.peer == "practice" {
-      @world.practice(request)
+      @world.practice(request, @faults)
     } else {
       @world.curriculum(request)
     }
@@ -71,12 +80,13 @@ pub Services is Peers {
   }
 }
 
-fn World.practice(self, request: PeerRequest) -> Text? {
+fn World.practice(self, request: PeerRequest, faults: Faults) -> Text? {
   match request.route {
     ["GET", "students", "ann", "attempts"] =>
-      page(@attempts, @page_size, request)?.replace(`"answer":"",`, @empty_answer)
+      page(@attempts, @page_size, request)?.replace(`"answer":"",`, faults.empty_answer)
     ["GET", "students", "ann", "exercises"] => {
-      listed = @attempts.filter(attempt => @list_lag == 0s or now() - attempt.at > @list_lag)
+      lag = faults.list_lag
+      listed = @attempts.filter(attempt => lag == 0s or now() - attempt.at > lag)
       page(Set.of(listed.map(attempt => attempt.exercise)).keys(), @page_size, request)
     }
     else => none

@@ -2,7 +2,7 @@
 // and the settings are tested here, and each other subject has a file in scenes/.
 import time
 import server/scenarios { CommandResult, Peers, checkpoint, peer_address, run_command }
-import ./fake_services { Services, World }
+import ./fake_services { Faults, Services, World }
 import ./model
 import ./scenes/common { old_gap, only_limits }
 
@@ -13,8 +13,8 @@ with Peers = Services {}
 
 fn address_setting(peer: Str) -> Text { "{peer.upper_ascii()}_URL={peer_address(peer)}" }
 
-pub fn with_world(world: World, scene: fn()) {
-  Peers.load(world)
+pub fn with_world(world: World, faults: Faults = Faults {}, scene: fn()) {
+  Peers.load(world, faults)
   variables: [Str] = [address_setting("practice"), address_setting("curriculum")]
   scenarios.run(main, autostart: false, settings: variables, scene)
 }
@@ -22,11 +22,11 @@ pub fn with_world(world: World, scene: fn()) {
 pub data Run { brief: Text, pages: Int }
 
 // Runs at page sizes 50 and 1, which have to give the same brief. It counts the pages of size 1.
-pub fn run_on(world: World, arguments: Str = "ann") -> Run {
+pub fn run_on(world: World, arguments: Str = "ann", faults: Faults = Faults {}) -> Run {
   var run = Run { brief: "", pages: 0 }
-  with_world(World { ..world, page_size: 50 }, () => {
+  with_world(World { ..world, page_size: 50 }, faults, () => {
     run.brief = run_command(arguments).stdout
-    Peers.load(world)
+    Peers.load(world, faults)
     calls = checkpoint()
     expect run_command(arguments) == CommandResult { stdout: run.brief }
     run.pages = calls.outgoing_calls("GET /students/ann/attempts").size

@@ -1,6 +1,6 @@
 // An attempted list that lags behind the student's latest work.
 import server/scenarios { CommandResult, Peers, run_command }
-import /src/fake_services { Services, World }
+import /src/fake_services { Faults, Services, World }
 import /src/main { run_on, suggested, with_world }
 import /src/model
 import /src/samples { daily, days, marked, now, since_midnight, tried }
@@ -13,15 +13,17 @@ with Peers = Services {}
 // The list may lag by this much and no more.
 fn longest_lag() -> Duration { since_midnight(14) }
 
+fn lagging() -> Faults { Faults { list_lag: longest_lag() } }
+
 test "work from the last 14 days isn't suggested, though it's not recent or on the attempted list" {
   earlier = [
     tried("l3", days(2), :correct),
     tried("f1", days(3), :wrong),
     tried("f2", since_midnight(14), :wrong),
   ]
-  world = World { ..calculus(earlier, limits_misses(1h, apart: 0s)), list_lag: days(15) }
+  world = calculus(earlier, limits_misses(1h, apart: 0s))
   (from, count) = each(("", 2), (" --from 2027-03-01", 0))
-  printed = run_on(world, "ann --days 1{from}").brief
+  printed = run_on(world, "ann --days 1{from}", Faults { list_lag: days(15) }).brief
   expect printed.contains(": 3 exercises (3 missed, 0 hinted, 0 unaided).\n")
   expect printed.contains("Likely gap 1: Limits\n  Scored 0% on 3 exercises")
   expect printed.contains("graded exercises):\n  Factoring: {count} exercises,")
@@ -30,8 +32,7 @@ test "work from the last 14 days isn't suggested, though it's not recent or on t
 
 test "an exercise that's set aside isn't suggested, even if it's yet to reach the attempted list" {
   tries = [tried("l1", days(13), :correct), tried("f1", days(400), :correct)]
-  world = World { ..retaking(tries), list_lag: longest_lag() }
-  run = run_on(world, "ann --from 2027-02-27 --days {each(2, 14, 400)}")
+  run = run_on(retaking(tries), "ann --from 2027-02-27 --days {each(2, 14, 400)}", lagging())
   expect run.brief.contains("Check with [l2]") and run.brief.contains("Check with [f2]")
   expect not run.brief.contains("[l1]") and not run.brief.contains("[f1]")
   expect run.pages == 5
@@ -59,10 +60,10 @@ test "with any options, the attempted list's lag changes nothing, and gets no wo
   lately = world.attempts.filter(made => now() - made.at <= longest_lag())
   with_world(world, () => {
     with_full_list = run_command(arguments)
-    Peers.load(World { ..world, list_lag: longest_lag(), page_size: 1 })
+    Peers.load(World { ..world, page_size: 1 }, lagging())
     expect run_command(arguments) == with_full_list
 
-    Peers.load(World { ..world, list_lag: days(9999) })
+    Peers.load(world, Faults { list_lag: days(9999) })
     with_empty_list = run_command(arguments)
     for id in suggested(with_full_list.stdout + with_empty_list.stdout) {
       expect lately.all(made => made.exercise != id)
@@ -73,17 +74,16 @@ test "with any options, the attempted list's lag changes nothing, and gets no wo
 test "the brief is the model's if the attempted list lags behind all of the recent work" {
   set_time_limit(120s)
   seed = u32(each(0..worlds.seed_count))
-  drawn = if each(true, false) { worlds.wide_world(seed) } else { worlds.stale_world(seed) }
-  world = World { ..drawn, list_lag: longest_lag() }
-  with_world(world, () => {
+  world = if each(true, false) { worlds.wide_world(seed) } else { worlds.stale_world(seed) }
+  with_world(world, lagging(), () => {
     expect run_command("ann") == CommandResult { stdout: model.expected_brief(world) }
   })
 }
 
 test "the brief is the model's if the attempted list lags behind the work that's set aside" {
   set_time_limit(120s)
-  world = World { ..worlds.wide_world(u32(each(0..worlds.seed_count))), list_lag: longest_lag() }
-  with_world(world, () => {
+  world = worlds.wide_world(u32(each(0..worlds.seed_count)))
+  with_world(world, lagging(), () => {
     expect run_command("ann --from {days_ago(0)}")
       == CommandResult { stdout: model.expected_brief(world, from: days_ago(0)) }
   })

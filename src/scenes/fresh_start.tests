@@ -3,7 +3,7 @@ import time
 import server/scenarios { CommandResult, Peers, run_command }
 import /src/assessment { LookSize }
 import /src/attempts { Grade, Regrade }
-import /src/fake_services { Services, World }
+import /src/fake_services { Faults, Services, World }
 import /src/main { expect_models_brief, run_on, with_world }
 import /src/samples { days, now, since_midnight, tried }
 import /src/worlds
@@ -85,7 +85,7 @@ test "the search for evidence ends at the first attempt that's set aside" {
   world = retaking()
   broken_page = world.attempts.find_where(attempt => attempt.exercise == "f11")
   options = each("", " --days 400", " --evidence 50")
-  expect run_on(World { ..world, broken_page }, "{this_term}{options}").pages == 5
+  expect run_on(world, "{this_term}{options}", Faults { broken_page }).pages == 5
   expect run_on(world, "ann --from 2999-01-01{options}").pages == 1
 }
 

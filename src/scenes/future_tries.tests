@@ -2,7 +2,7 @@
 import time
 import server/scenarios { CommandResult, Peers, run_command }
 import /src/attempts { Attempt }
-import /src/fake_services { Services, World }
+import /src/fake_services { Faults, Services, World }
 import /src/main { Days, expect_models_brief, run_on, suggested, with_world }
 import /src/samples { days, now, tried }
 import /src/worlds
@@ -12,8 +12,9 @@ with scenarios
 with Peers = Services {}
 
 test "tries from the far future hide no mistake, are named, and still count as attempted" {
-  world = World { ..calculus(solved_in_2035()), list_lag: each(0s, days(14)) }
-  printed = run_on(world).brief
+  world = calculus(solved_in_2035())
+  faults = Faults { list_lag: each(0s, days(14)) }
+  printed = run_on(world, "ann", faults).brief
   expect printed.starts_with("""
     Lesson brief for ann
     Since 2027-02-15: 3 exercises (3 missed, 0 hinted, 0 unaided).
@@ -24,7 +25,7 @@ test "tries from the far future hide no mistake, are named, and still count as a
     """)
   expect printed.contains("  Factoring: 0 exercises,")
   expect suggested(printed) == ["l1", "l2", "l3", "f2"]
-  expect not run_on(world, "ann --from 2999-01-01").brief.contains("future")
+  expect not run_on(world, "ann --from 2999-01-01", faults).brief.contains("future")
 }
 
 test "exercises with future tries are named last in the summary, each once, whatever the grade" {

@@ -2,7 +2,7 @@
 import server/scenarios {
   Behavior, CommandResult, FakeResponse, Peers, run_command, set_peer_behavior,
 }
-import /src/fake_services { Services, Trouble, World, too_many_requests }
+import /src/fake_services { Faults, Services, Trouble, World, too_many_requests }
 import /src/main { expect_refusal, run_on, suggested, with_world }
 import /src/model
 import /src/samples { days, marked, skill_of }
@@ -13,7 +13,7 @@ with Peers = Services {}
 
 test "a rate limit is waited out, and the brief is the same" {
   world = calculus(marked("f", "x".repeat(12), days(4)))
-  printed = run_on(World { ..world, calls_a_second: 5, retry_after: each(none, 1) }).brief
+  printed = run_on(world, "ann", Faults { calls_a_second: 5, retry_after: each(none, 1) }).brief
   expect printed == run_on(world).brief
   expect printed.contains("Likely gap 1: Factoring\n  Scored 0% on 12 exercises")
   expect suggested(printed) == ["f13", "f14", "f15", "l1"]
@@ -32,8 +32,7 @@ test "a rate limit that never lifts is given up on within a minute, or at once i
 }
 
 test "waiting out rate limits still ends with the tutor's five minutes" {
-  world = World { ..world_of(filler(100, 1h)), calls_a_second: 1, retry_after: 45 }
-  with_world(world, () => {
+  with_world(world_of(filler(100, 1h)), Faults { calls_a_second: 1, retry_after: 45 }, () => {
     began = Clock.monotonic()
     expect_refusal("ann", "gave up after 5 minutes")
     expect Clock.monotonic() - began < 5m + 1s
@@ -48,11 +47,9 @@ test "a call that's waiting out a rate limit isn't crowded out by the calls that
     skills: [skill_of("factoring", count: count)],
     attempts: marked("f", "x".repeat(count)),
     page_size: 1000,
-    calls_a_second,
-    retry_after: each(none, 1),
   }
 
-  with_world(world, () => {
+  with_world(world, Faults { calls_a_second, retry_after: each(none, 1) }, () => {
     expect run_command("ann") == CommandResult { stdout: model.expected_brief(world) }
   })
 }
@@ -85,8 +82,8 @@ test "whatever a call meets, it's tried as often as the rules allow, and no soon
   setbacks: List<Setback>,
 ) {
   answers = setbacks.flat_map(setback => setback.answers())
-  world = World { ..old_gap(), page_size: 1000, trouble: Trouble { name: call.name, answers } }
-  with_world(world, () => {
+  world = World { ..old_gap(), page_size: 1000 }
+  with_world(world, Faults { trouble: Trouble { name: call.name, answers } }, () => {
     run = run_command("ann")
     times = Peers.troubled_tries
     met = answers.first_items(times.size)

@@ -1,7 +1,7 @@
 // The second look at a weak skill that has had little practice lately.
 import server/scenarios { Peers, checkpoint, run_command }
 import /src/assessment { LookSize }
-import /src/fake_services { Services, World }
+import /src/fake_services { Faults, Services, World }
 import /src/main { expect_models_brief, expect_refusal, run_on, with_world }
 import /src/model
 import /src/samples { daily }
@@ -61,7 +61,7 @@ test "a second look makes do with fewer exercises than --evidence asks for" {
 test "a page that fails stops the brief only if a second look needs it" {
   world = calculus(daily("f", two_old_slips, 20))
   broken_page = world.attempts.find_where(attempt => attempt.exercise == "f8")
-  with_world(World { ..world, broken_page }, () => {
+  with_world(world, Faults { broken_page }, () => {
     expect_refusal("ann", "can't get the attempts of ann")
     calls = checkpoint()
     expect run_command("ann --evidence 3").stdout

@@ -78,6 +78,14 @@ test "a wrong command line is refused with the reason, before the settings are c
   })
 }
 
+test "a wrong command line is refused though both services are set" {
+  with_world(old_gap(), () => {
+    for arguments in ["", "ann --days 0", "ann --days 36501", "ann bob"] {
+      expect run_command(arguments).exit_code == 2
+    }
+  })
+}
+
 test "--days is from 1 to 36500, which is checked before the settings" {
   (options, message) = each(
     ("0", "36500"),

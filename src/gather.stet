@@ -1,12 +1,10 @@
 // Asks the two services for what a brief needs, and joins their answers.
-import ./assessment { LookSize, is_settled, needs_older_attempts, settled_is_final }
-import ./attempts { ExerciseId }
+import ./assessment { LookSize, is_settled }
 import ./curriculum { Curriculum }
-import ./history
 import ./joining { Joined, accounts_for, is_listed }
+import ./paging { may_suggest }
 import ./period { Period }
-import ./practice { Feed, Practice }
-import ./skills { Skill, SkillId }
+import ./practice { Practice }
 import ./survey { Survey }
 
 pub fn gather(source: Practice, course: Curriculum, period: Period, look_size: LookSize) -> Survey {
@@ -65,14 +63,10 @@ pub fn gather(source: Practice, course: Curriculum, period: Period, look_size: L
       and Curriculum.skills never failed
   }
 
-  since = period.since
-  var feed = Feed(period.horizon, period.fresh_start)
-  feed.read_while(source, past => not past.has_recent_work(since))
-
-  Joined { recent, unmapped, skills } = take joining.join(course, feed.past.recent(since))
+  var feed = paging.read_recent_work(source, period)
+  Joined { recent, unmapped, skills } = take joining.join(course, feed.past.recent(period.since))
   attempted = source.attempted()
-  cover_list_lag(edit feed, source, skills, period, attempted)
-  page_back(edit feed, source, skills, period, look_size, attempted)
+  paging.read_older_work(edit feed, source, skills, period, look_size, attempted)
 
   Survey {
     period,
@@ -84,118 +78,4 @@ pub fn gather(source: Practice, course: Curriculum, period: Period, look_size: L
     unmapped,
     skills,
   }
-}
-
-// An exercise from just before the recent period mustn't be suggested, though it may not have
-// reached the attempted list.
-fn cover_list_lag(
-  edit feed: Feed,
-  source: Practice,
-  skills: Map<SkillId, Skill>,
-  period: Period,
-  attempted: Set<ExerciseId>,
-) {
-  proved require feed.is_finished() or feed.past.has_recent_work(period.since)
-  claim if succeeds {
-    feed.past.recent(period.since) == (old feed.past).recent(period.since)
-  }
-
-  claim if succeeds and may_suggest(skills, attempted) {
-    feed.is_finished() or feed.past.has_attempts_since(period.listed_before)
-  }
-
-  // No page is fetched if there's nothing to suggest, or if this work was read as recent.
-  claim if not may_suggest(skills, attempted) { practice.Pager.read never called }
-  claim if period.listed_before == period.since
-      and ((old feed.past).fresh_start else period.since) <= period.since {
-    practice.Pager.read never called
-  }
-
-  if not may_suggest(skills, attempted) { return }
-
-  feed.read_while(source, past => not past.has_attempts_since(period.listed_before))
-  proof if (old feed.past).has_recent_work(period.since) {
-    history.recent_work_is_final(old feed.past, feed.past, period.since)
-  }
-}
-
-fn may_suggest(skills: Map<SkillId, Skill>, attempted: Set<ExerciseId>) -> Bool {
-  claim result == any _, skill in skills {
-    any exercise in skill.exercises { not attempted.has(exercise.id) }
-  }
-
-  skills.any((_, skill) => skill.exercises.any(exercise => not attempted.has(exercise.id)))
-}
-
-fn page_back(
-  edit feed: Feed,
-  source: Practice,
-  skills: Map<SkillId, Skill>,
-  period: Period,
-  look_size: LookSize,
-  attempted: Set<ExerciseId>,
-) {
-  proved require feed.is_finished() or feed.past.has_recent_work(period.since)
-  proved require if may_suggest(skills, attempted) {
-    feed.is_finished() or feed.past.has_attempts_since(period.listed_before)
-  }
-
-  claim if succeeds {
-    has_enough(feed, skills.values(), period, look_size, attempted)
-  }
-
-  claim if succeeds {
-    feed.past.recent(period.since) == (old feed.past).recent(period.since)
-  }
-
-  claim if succeeds { feed.past.continues(old feed.past) }
-  claim if (old feed).is_finished() { feed.is_finished() }
-  claim if succeeds { practice.Pager.read never failed }
-
-  // An older page is fetched only when a skill has just asked for it.
-  claim before practice.Pager.read(_, _) { last needs_older_attempts returned true }
-
-  since = period.since
-  for at in 0..skills.size {
-    invariant has_enough(feed, skills.values()[..at], period, look_size, attempted)
-    invariant feed.past.recent(since) == (old feed.past).recent(since)
-    invariant feed.past.continues(old feed.past)
-    invariant if (old feed).is_finished() { feed.is_finished() }
-
-    spec before = feed.past
-    skill = skills.value_at(at)
-    feed.read_while(source, past => needs_older_attempts(skill, past, since, look_size, attempted))
-
-    proof history.continuing_twice(old feed.past, before, feed.past)
-    proof if before.has_recent_work(since) {
-      history.recent_work_is_final(before, feed.past, since)
-    }
-
-    // Reading on for this skill doesn't unsettle the earlier ones.
-    prove every earlier in skills.values()[..at] {
-      if not feed.is_finished() and feed.past.is_old_work_in(attempted, period.listed_before) {
-        is_settled(earlier, feed.past, since, look_size, attempted)
-      }
-    } by {
-      settled_is_final(
-        earlier, before, feed.past, since, look_size, attempted, period.listed_before,
-      )
-    }
-  }
-}
-
-spec fn has_enough(
-  feed: Feed,
-  skills: [Skill],
-  period: Period,
-  look_size: Int,
-  attempted: Set<ExerciseId>,
-) -> Bool {
-  feed.is_finished()
-    or (feed.past.has_recent_work(period.since)
-      and if feed.past.is_old_work_in(attempted, period.listed_before) {
-        every skill in skills {
-          is_settled(skill, feed.past, period.since, look_size, attempted)
-        }
-      })
 }

@@ -1,0 +1,149 @@
+// Decides how far back the student's attempts are read.
+import ./assessment { LookSize, is_settled, needs_older_attempts, settled_is_final }
+import ./attempts { ExerciseId }
+import ./history
+import ./period { Period }
+import ./practice { Feed, Practice }
+import ./skills { Skill, SkillId }
+
+pub fn read_recent_work(source: Practice, period: Period) -> Feed {
+  var feed = Feed(period.horizon, period.fresh_start)
+  feed.read_while(source, past => not past.has_recent_work(period.since))
+  feed
+}
+
+// Reads on past the recent work, as far as it takes to judge these skills and to suggest exercises.
+pub fn read_older_work(
+  edit feed: Feed,
+  source: Practice,
+  skills: Map<SkillId, Skill>,
+  period: Period,
+  look_size: LookSize,
+  attempted: Set<ExerciseId>,
+) {
+  proved require feed.is_finished() or feed.past.has_recent_work(period.since)
+
+  // The order matters. `page_back` is done with a skill once the attempted list shows that there's
+  // nothing more to find, so any work that the list lacks has to have been read by then.
+  cover_list_lag(edit feed, source, skills, period, attempted)
+  page_back(edit feed, source, skills, period, look_size, attempted)
+}
+
+// An exercise from just before the recent period mustn't be suggested, though it may not have
+// reached the attempted list.
+fn cover_list_lag(
+  edit feed: Feed,
+  source: Practice,
+  skills: Map<SkillId, Skill>,
+  period: Period,
+  attempted: Set<ExerciseId>,
+) {
+  proved require feed.is_finished() or feed.past.has_recent_work(period.since)
+  claim if succeeds {
+    feed.past.recent(period.since) == (old feed.past).recent(period.since)
+  }
+
+  claim if succeeds and may_suggest(skills, attempted) {
+    feed.is_finished() or feed.past.has_attempts_since(period.listed_before)
+  }
+
+  // No page is fetched if there's nothing to suggest, or if this work was read as recent.
+  claim if not may_suggest(skills, attempted) { practice.Pager.read never called }
+  claim if period.listed_before == period.since
+      and ((old feed.past).fresh_start else period.since) <= period.since {
+    practice.Pager.read never called
+  }
+
+  if not may_suggest(skills, attempted) { return }
+
+  feed.read_while(source, past => not past.has_attempts_since(period.listed_before))
+  proof if (old feed.past).has_recent_work(period.since) {
+    history.recent_work_is_final(old feed.past, feed.past, period.since)
+  }
+}
+
+pub fn may_suggest(skills: Map<SkillId, Skill>, attempted: Set<ExerciseId>) -> Bool {
+  claim result == any _, skill in skills {
+    any exercise in skill.exercises { not attempted.has(exercise.id) }
+  }
+
+  skills.any((_, skill) => skill.exercises.any(exercise => not attempted.has(exercise.id)))
+}
+
+// Reads older attempts for each skill in turn, until no more of them could change its verdict.
+fn page_back(
+  edit feed: Feed,
+  source: Practice,
+  skills: Map<SkillId, Skill>,
+  period: Period,
+  look_size: LookSize,
+  attempted: Set<ExerciseId>,
+) {
+  proved require feed.is_finished() or feed.past.has_recent_work(period.since)
+  proved require if may_suggest(skills, attempted) {
+    feed.is_finished() or feed.past.has_attempts_since(period.listed_before)
+  }
+
+  claim if succeeds {
+    has_enough(feed, skills.values(), period, look_size, attempted)
+  }
+
+  claim if succeeds {
+    feed.past.recent(period.since) == (old feed.past).recent(period.since)
+  }
+
+  claim if succeeds { feed.past.continues(old feed.past) }
+  claim if (old feed).is_finished() { feed.is_finished() }
+  claim if succeeds { practice.Pager.read never failed }
+
+  // An older page is fetched only when a skill has just asked for it.
+  claim before practice.Pager.read(_, _) { last needs_older_attempts returned true }
+
+  for at in 0..skills.size {
+    invariant has_enough(feed, skills.values()[..at], period, look_size, attempted)
+    invariant feed.past.recent(period.since) == (old feed.past).recent(period.since)
+    invariant feed.past.continues(old feed.past)
+    invariant if (old feed).is_finished() { feed.is_finished() }
+
+    spec before = feed.past
+    skill = skills.value_at(at)
+    feed.read_while(
+      source,
+      past => needs_older_attempts(skill, past, period.since, look_size, attempted),
+    )
+
+    proof history.continuing_twice(old feed.past, before, feed.past)
+    proof if before.has_recent_work(period.since) {
+      history.recent_work_is_final(before, feed.past, period.since)
+    }
+
+    // Reading on for this skill doesn't unsettle the earlier ones.
+    prove every earlier in skills.values()[..at] {
+      if not feed.is_finished() and feed.past.is_old_work_in(attempted, period.listed_before) {
+        is_settled(earlier, feed.past, period.since, look_size, attempted)
+      }
+    } by {
+      settled_is_final(
+        earlier, before, feed.past, period.since, look_size, attempted, period.listed_before,
+      )
+    }
+  }
+}
+
+// ## Terms for the claims
+
+spec fn has_enough(
+  feed: Feed,
+  skills: [Skill],
+  period: Period,
+  look_size: Int,
+  attempted: Set<ExerciseId>,
+) -> Bool {
+  feed.is_finished()
+    or (feed.past.has_recent_work(period.since)
+      and if feed.past.is_old_work_in(attempted, period.listed_before) {
+        every skill in skills {
+          is_settled(skill, feed.past, period.since, look_size, attempted)
+        }
+      })
+}

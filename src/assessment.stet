@@ -172,9 +172,9 @@ pub fn assess(skill: Skill, past: History, since: Moment, look_size: LookSize) -
     every _, piece in result.evidence { piece.last_tried >= start and piece.answered_at >= start }
   }
 
-  // Neither counts a try that's dated too far ahead.
+  // Neither counts a try that's dated in the future.
   claim every _, piece in result.evidence {
-    piece.last_tried <= past.horizon and piece.answered_at <= past.horizon
+    piece.last_tried <= past.future_after and piece.answered_at <= past.future_after
   }
 
   // A second look can clear a skill, but never makes one weak or untested.

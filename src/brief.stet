@@ -46,11 +46,9 @@ fn summary(known: Survey) -> List<Text> {
     )
   }
 
-  misdated = known.past.misdated.keys()
-  if not misdated.is_empty() {
-    lines.push(
-      "Tries dated in the future aren't counted: {short_list(misdated, id => excerpt(id))}"
-    )
+  future = known.past.tried_in_future.keys()
+  if not future.is_empty() {
+    lines.push("Tries dated in the future aren't counted: {short_list(future, id => excerpt(id))}")
   }
 
   lines

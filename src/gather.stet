@@ -43,7 +43,8 @@ pub fn gather(source: Practice, course: Curriculum, period: Period, look_size: L
   }
 
   claim if succeeds {
-    result.past.fresh_start == period.fresh_start and result.past.horizon == period.horizon
+    result.past.fresh_start == period.fresh_start
+      and result.past.future_after == period.future_after
   }
 
   // If an exercise could be suggested, all of the work that the attempted list may lack was read.

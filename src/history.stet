@@ -26,11 +26,15 @@ spec fn Evidence.is_from(self, attempt: Attempt) -> Bool {
 }
 
 pub type History {
-  pub readonly horizon: Moment,       // the tries that are dated after this don't count
-  pub readonly fresh_start: Moment?,  // the attempts before this are set aside
+  pub readonly fresh_start: Moment?,  // the tries before this are set aside
+  pub readonly future_after: Moment,  // the tries after this are in the future
   pub readonly evidence: Map<ExerciseId, Evidence> = Map(),
-  pub readonly seen: Set<ExerciseId> = Set(),      // includes voided and set-aside exercises
-  pub readonly misdated: Set<ExerciseId> = Set(),  // those with a try past the horizon
+
+  // The exercises with any try, even one that's voided, set aside or in the future.
+  pub readonly seen: Set<ExerciseId> = Set(),
+
+  // The exercises with a try in the future, which the brief names.
+  pub readonly tried_in_future: Set<ExerciseId> = Set(),
   read_back_to: Moment? = none,
 }
   claim every id, piece in @evidence { piece.exercise == id and @seen.has(id) }
@@ -40,9 +44,9 @@ pub type History {
   claim if @fresh_start is some(start) {
     every _, piece in @evidence { piece.last_tried >= start and piece.answered_at >= start }
   }
-  // Nor does any come from a try that's dated too far ahead.
+  // Nor does any come from a try that's dated in the future.
   claim every _, piece in @evidence {
-    piece.last_tried <= @horizon and piece.answered_at <= @horizon
+    piece.last_tried <= @future_after and piece.answered_at <= @future_after
   }
 
 pub spec fn is_newest_first(pieces: [Evidence]) -> Bool {
@@ -53,21 +57,21 @@ pub spec fn is_newest_first(pieces: [Evidence]) -> Bool {
 
 pub data OutOfOrder {}
 
-pub fn History.new(horizon: Moment, fresh_start: Moment? = none) -> History {
-  History { horizon, fresh_start }
+pub fn History.new(future_after: Moment, fresh_start: Moment? = none) -> History {
+  History { future_after, fresh_start }
 }
 
 fn History.sets_aside(self, time: Moment) -> Bool { @fresh_start is some(start) and time < start }
 
-// A try that's set aside or past the horizon has no outcome, just like a voided one.
+// A try that's set aside or in the future has no outcome, just like a voided one.
 fn History.outcome_of(self, attempt: Attempt) -> Outcome? {
-  claim if attempt.at > @horizon or (@fresh_start is some(start) and attempt.at < start) {
+  claim if attempt.at > @future_after or (@fresh_start is some(start) and attempt.at < start) {
     result is none
   } else {
     result == attempt.outcome()
   }
 
-  if attempt.at > @horizon or @sets_aside(attempt.at) { none } else { attempt.outcome() }
+  if attempt.at > @future_after or @sets_aside(attempt.at) { none } else { attempt.outcome() }
 }
 
 // Attempts have to be added newest first.
@@ -75,11 +79,12 @@ pub fn History.add(edit self, attempt: Attempt) {
   claim fails == (old @read_back_to is some(oldest) and attempt.at > oldest)
   claim if succeeds { @seen.has(attempt.exercise) }
 
-  // A try that's past the horizon is noted whatever its grade, unless it's set aside.
+  // A try in the future is noted whatever its grade, unless it's set aside.
   claim if succeeds {
-    is_misdated = attempt.at > @horizon and not @sets_aside(attempt.at)
+    is_noted = attempt.at > @future_after and not @sets_aside(attempt.at)
     every id: ExerciseId {
-      @misdated.has(id) == ((old @misdated).has(id) or (is_misdated and id == attempt.exercise))
+      @tried_in_future.has(id)
+        == ((old @tried_in_future).has(id) or (is_noted and id == attempt.exercise))
     }
   }
 
@@ -130,7 +135,9 @@ pub fn History.add(edit self, attempt: Attempt) {
   if @read_back_to is some(oldest) and attempt.at > oldest { fail OutOfOrder {} }
   @read_back_to = attempt.at
   @seen.add(attempt.exercise)
-  if attempt.at > @horizon and not @sets_aside(attempt.at) { @misdated.add(attempt.exercise) }
+  if attempt.at > @future_after and not @sets_aside(attempt.at) {
+    @tried_in_future.add(attempt.exercise)
+  }
 
   Attempt { exercise, at, hints, .. } = attempt
   outcome = @outcome_of(attempt) else {
@@ -203,7 +210,7 @@ pub spec fn History.is_old_work_in(self, attempted: Set<ExerciseId>, before: Mom
 // Each piece keeps its place and its date, one whose sitting was whole doesn't change at all, and
 // any new piece is at least as old as all that had been read.
 pub spec fn History.continues(self, start: History) -> Bool {
-  if @fresh_start != start.fresh_start or @horizon != start.horizon { return false }
+  if @fresh_start != start.fresh_start or @future_after != start.future_after { return false }
 
   oldest = start.read_back_to else return true
   had = start.evidence.values()

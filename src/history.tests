@@ -53,15 +53,15 @@ test "a sitting isn't whole until something before its start has been read" {
 
 test "recent work includes the very start of the period, and dates up to a day ahead" {
   past = history_of([
-    tried("misdated", each(days(-9999), days(-1) - 1us), :wrong),
-    tried("future", days(-1), :wrong),
+    tried("future", each(days(-9999), days(-1) - 1us), :wrong),
+    tried("tomorrow", days(-1), :wrong),
     tried("edge", days(14), :wrong),
     tried("old", days(14) + 1s, :wrong),
   ])
-  expect past.recent(now() - days(14)).map(piece => piece.exercise) == ["future", "edge"]
+  expect past.recent(now() - days(14)).map(piece => piece.exercise) == ["tomorrow", "edge"]
 }
 
-test "a try is misdated by its own date, and never by a regrade's" {
+test "a try is in the future by its own date, and never by a regrade's" {
   past = history_of([
     Attempt {
       ..tried("a", days(-2), :wrong),
@@ -72,7 +72,7 @@ test "a try is misdated by its own date, and never by a regrade's" {
       regrades: [attempts.Regrade { at: now() + days(9999), grade: :correct }],
     },
   ])
-  expect past.misdated.keys() == ["a"]
+  expect past.tried_in_future.keys() == ["a"]
   expect past.evidence.keys() == ["b"] and past.evidence["b"].outcome == :unaided
 }
 

@@ -12,7 +12,7 @@ fn last_grade(attempt: Attempt) -> Grade {
   attempt.regrades.sorted_by(regrade => regrade.at).last()?.grade else attempt.grade
 }
 
-fn is_misdated(attempt: Attempt) -> Bool { attempt.at - now() > 24h }
+fn is_in_future(attempt: Attempt) -> Bool { attempt.at - now() > 24h }
 
 data Mark {
   id: Text,
@@ -38,7 +38,7 @@ fn kept(world: World, from: time.Date?) -> List<Attempt> {
 // There's one for each graded exercise, newest first.
 fn marks_of(world: World, from: time.Date?, days: Int) -> List<Mark> {
   graded =
-    kept(world, from).filter(attempt => last_grade(attempt) != :void and not is_misdated(attempt))
+    kept(world, from).filter(attempt => last_grade(attempt) != :void and not is_in_future(attempt))
   Set.of(graded.map(attempt => attempt.exercise)).map(id => {
     tries = graded.filter(attempt => attempt.exercise == id)
     sitting = tries.filter(attempt => tries[0].at - attempt.at <= 12h)
@@ -217,8 +217,8 @@ pub fn expected_brief(
 
   if from is some(day) { text += "Work before {day} is set aside.\n" }
   text += list_line("Left out, because they aren't in the curriculum", unknown)
-  misdated = Set.of(kept(world, from).filter(is_misdated).map(attempt => Text(attempt.exercise)))
-  text += list_line("Tries dated in the future aren't counted", misdated.keys())
+  future = Set.of(kept(world, from).filter(is_in_future).map(attempt => Text(attempt.exercise)))
+  text += list_line("Tries dated in the future aren't counted", future.keys())
   if mistakes.is_empty() { return text }
 
   text + findings(suspects_of(world, marks, evidence), mistakes)

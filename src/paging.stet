@@ -7,7 +7,7 @@ import ./practice { Feed, Practice }
 import ./skills { Skill, SkillId }
 
 pub fn read_recent_work(source: Practice, period: Period) -> Feed {
-  var feed = Feed(period.horizon, period.fresh_start)
+  var feed = Feed(period.future_after, period.fresh_start)
   feed.read_while(source, past => not past.has_recent_work(period.since))
   feed
 }

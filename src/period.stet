@@ -4,7 +4,7 @@ import time
 // The attempted list may lack any work since the day this long ago.
 const max_list_lag = 24h * 14
 
-// A try that's dated further ahead than this comes from a wrong clock.
+// Clocks differ a little, so a try is only called "in the future" if it's further ahead than this.
 const max_clock_lead = 24h
 
 pub data Period {
@@ -12,7 +12,7 @@ pub data Period {
   fresh_start: Moment?,   // the attempts before this are set aside
   is_shortened: Bool,     // whether the fresh start made the recent work begin later
   listed_before: Moment,  // the attempted list may lag behind the work since this
-  horizon: Moment,        // the tries that are dated after this don't count
+  future_after: Moment,   // the tries after this are in the future
 }
 
 pub fn Period.new(now: Moment, length: Duration, from: time.Date? = none) -> Period {
@@ -30,7 +30,7 @@ pub fn Period.new(now: Moment, length: Duration, from: time.Date? = none) -> Per
   }
 
   claim result.fresh_start == from?.start_of_day()
-  claim result.horizon == now + 24h
+  claim result.future_after == now + 24h
 
   fresh_start = from?.start_of_day()
   usual = time.date(now - length).start_of_day()
@@ -40,6 +40,6 @@ pub fn Period.new(now: Moment, length: Duration, from: time.Date? = none) -> Per
     fresh_start,
     is_shortened: since > usual,
     listed_before: min(since, time.date(now - max_list_lag).start_of_day()),
-    horizon: now + max_clock_lead,
+    future_after: now + max_clock_lead,
   }
 }

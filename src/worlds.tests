@@ -108,7 +108,7 @@ pub fn stale_world(seed: u32) -> World {
 }
 
 // Here some tries are repeated with a clock that's ahead, by up to a day or by more.
-pub fn misdated_world(seed: u32) -> World {
+pub fn world_with_future_tries(seed: u32) -> World {
   var rng = random.new(seed)
   world = wide_world(seed)
   repeated = one_of(edit rng, [5, 30])

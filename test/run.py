@@ -65,8 +65,8 @@ assert "  Skill 0: 0 exercises," in huge and "Check with [s0-51]" in huge, huge
 
 # The newest half of that history again, with a clock that's ten years ahead and with no answers.
 ahead = services.attempt("", -3650, None, "correct")
-misdated = [{**ahead, "exercise": each["exercise"]} for each in attempts[:50_000]]
-huge = brief("--days", "1", skills=skills, attempts=misdated + attempts, page_size=100)
+future = [{**ahead, "exercise": each["exercise"]} for each in attempts[:50_000]]
+huge = brief("--days", "1", skills=skills, attempts=future + attempts, page_size=100)
 assert huge.splitlines()[2].startswith("Tries dated in the future aren't counted: s999-1, "), huge
 assert huge.splitlines()[2].endswith(" and 24994 more"), huge
 assert "Likely gap 1: Skill 0\n" in huge and "Looks solid" not in huge, huge

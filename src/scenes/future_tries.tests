@@ -29,8 +29,8 @@ test "tries from the far future hide no mistake, are named, and still count as a
 }
 
 test "exercises with future tries are named last in the summary, each once, whatever the grade" {
-  misdated = "f9 f2 f9 gone f3 f4 f5 f6".words().map(id => tried(id, days(-3000), :void))
-  world = World { ..calculus(misdated), unknown: ["l4"] }
+  future = "f9 f2 f9 gone f3 f4 f5 f6".words().map(id => tried(id, days(-3000), :void))
+  world = World { ..calculus(future), unknown: ["l4"] }
   expect run_on(world, "ann --from 2027-02-22").brief.lines()[2..6] == [
     "Work before 2027-02-22 is set aside.",
     "Left out, because they aren't in the curriculum: l4",
@@ -55,18 +55,18 @@ test "tries that are more than a day ahead give the same brief as if they were v
   set_time_limit(120s)
   world = worlds.wide_world(seed)
   at = now() + days(days_ahead) + 1m
-  misdated = world.attempts.last_items(20).map(made => Attempt { ..made, at })
-  voided = misdated.map(made => Attempt { ..made, grade: :void, regrades: [] })
+  future = world.attempts.last_items(20).map(made => Attempt { ..made, at })
+  voided = future.map(made => Attempt { ..made, grade: :void, regrades: [] })
   with_world(world.with_attempts(voided), () => {
     printed = run_command("ann").stdout
-    Peers.load(world.with_attempts(misdated))
+    Peers.load(world.with_attempts(future))
     expect run_command("ann") == CommandResult { stdout: printed }
   })
 }
 
-// A fresh start in two days sets aside some of the tries that are too far ahead.
+// A fresh start in two days sets aside some of the tries that are in the future.
 test "where a clock was wrong, the brief is the model's" (seed: u32, has_fresh_start: Bool) {
   set_time_limit(120s)
   from: time.Date? = if has_fresh_start { days_ago(-2) } else { none }
-  expect_models_brief(worlds.misdated_world(seed), from: from)
+  expect_models_brief(worlds.world_with_future_tries(seed), from: from)
 }

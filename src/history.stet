@@ -19,6 +19,36 @@ pub fn Evidence.is_recent(self, since: Moment) -> Bool { @last_tried >= since }
 
 fn Evidence.reaches_back_to(self, time: Moment) -> Bool { time >= @last_tried - sitting }
 
+// Begins a sitting at an exercise's latest graded try, which `add_try` has yet to count.
+fn Evidence.ending_with(attempt: Attempt, outcome: Outcome) -> Evidence {
+  Evidence {
+    exercise: attempt.exercise,
+    last_tried: attempt.at,
+    tries: 0,
+    outcome,
+    answer: attempt.answer else "",
+    answered_at: attempt.at,
+  }
+}
+
+fn Evidence.add_try(edit self, attempt: Attempt, outcome: Outcome) {
+  if not @reaches_back_to(attempt.at) { return }
+
+  @tries += 1
+  if outcome.credit <= @outcome.credit {
+    @outcome = outcome
+    @answer = attempt.answer else ""
+    @answered_at = attempt.at
+  }
+}
+
+// A try with no outcome isn't evidence, but its hints still helped with the answers after it.
+fn Evidence.add_hints(edit self, attempt: Attempt) {
+  if attempt.hints > 0 and @reaches_back_to(attempt.at) and @outcome == :unaided {
+    @outcome = :hinted
+  }
+}
+
 spec fn Evidence.is_from(self, attempt: Attempt) -> Bool {
   attempt.outcome() == @outcome
     and (attempt.answer else "") == @answer
@@ -63,6 +93,13 @@ pub fn History.new(future_after: Moment, fresh_start: Moment? = none) -> History
 
 fn History.sets_aside(self, time: Moment) -> Bool { @fresh_start is some(start) and time < start }
 
+type Timing = set_aside | in_future | counted
+
+// The fresh start may itself be in the future. A try before it is then just set aside.
+fn History.timing_of(self, time: Moment) -> Timing {
+  if @sets_aside(time) { :set_aside } else if time > @future_after { :in_future } else { :counted }
+}
+
 // A try that's set aside or in the future has no outcome, just like a voided one.
 fn History.outcome_of(self, attempt: Attempt) -> Outcome? {
   claim if attempt.at > @future_after or (@fresh_start is some(start) and attempt.at < start) {
@@ -71,7 +108,7 @@ fn History.outcome_of(self, attempt: Attempt) -> Outcome? {
     result == attempt.outcome()
   }
 
-  if attempt.at > @future_after or @sets_aside(attempt.at) { none } else { attempt.outcome() }
+  if @timing_of(attempt.at) == :counted { attempt.outcome() } else { none }
 }
 
 // Attempts have to be added newest first.
@@ -134,40 +171,20 @@ pub fn History.add(edit self, attempt: Attempt) {
 
   if @read_back_to is some(oldest) and attempt.at > oldest { fail OutOfOrder {} }
   @read_back_to = attempt.at
-  @seen.add(attempt.exercise)
-  if attempt.at > @future_after and not @sets_aside(attempt.at) {
-    @tried_in_future.add(attempt.exercise)
-  }
+  @note_exercise(attempt)
 
-  Attempt { exercise, at, hints, .. } = attempt
-  outcome = @outcome_of(attempt) else {
-    // This try isn't evidence, but its hints still helped with the answers that came after it.
-    edit later = @evidence.get(exercise) else return
-    if hints > 0 and later.reaches_back_to(at) and later.outcome == :unaided {
-      later.outcome = :hinted
+  match @outcome_of(attempt) {
+    some(outcome) => {
+      edit piece = @evidence.get_or_insert(attempt.exercise, Evidence.ending_with(attempt, outcome))
+      piece.add_try(attempt, outcome)
     }
-
-    return
+    none => if edit @evidence.get(attempt.exercise) is some(piece) { piece.add_hints(attempt) }
   }
+}
 
-  answer = attempt.answer else ""
-  edit piece = @evidence.get_or_insert(exercise, Evidence {
-    exercise,
-    last_tried: at,
-    tries: 0,
-    outcome,
-    answer,
-    answered_at: at,
-  })
-
-  if not piece.reaches_back_to(at) { return }
-
-  piece.tries += 1
-  if outcome.credit <= piece.outcome.credit {
-    piece.outcome = outcome
-    piece.answer = answer
-    piece.answered_at = at
-  }
+fn History.note_exercise(edit self, attempt: Attempt) {
+  @seen.add(attempt.exercise)
+  if @timing_of(attempt.at) == :in_future { @tried_in_future.add(attempt.exercise) }
 }
 
 pub fn History.has_attempts_since(self, time: Moment) -> Bool {

@@ -17,7 +17,7 @@ pub fn write(student: Str, known: Survey) -> Text {
   var lines: List<Text> = ["Lesson brief for {student}"]
   lines += summary(known)
   if known.recent.any(work => work.is_mistake()) {
-    lines += findings(diagnose(known), known.period.since)
+    lines += findings(diagnose(known), known.cutoffs.since)
   }
 
   // A student's answer mustn't be able to forge a line, or control the tutor's terminal.
@@ -25,10 +25,10 @@ pub fn write(student: Str, known: Survey) -> Text {
 }
 
 fn summary(known: Survey) -> List<Text> {
-  since = time.date(known.period.since)
+  since = time.date(known.cutoffs.since)
   var lines = List<Text>()
   if known.recent.is_empty() and known.unmapped.is_empty() {
-    advice = if known.period.is_shortened { "" } else { " To look further back, raise --days." }
+    advice = if known.cutoffs.is_shortened { "" } else { " To look further back, raise --days." }
     lines.push("No graded attempts since {since}.{advice}")
   } else {
     count = known.recent.size.with_noun("exercise")
@@ -36,7 +36,7 @@ fn summary(known: Survey) -> List<Text> {
     lines.push("Since {since}: {count} ({tally(outcomes)}).")
   }
 
-  if known.period.fresh_start is some(start) {
+  if known.cutoffs.fresh_start is some(start) {
     lines.push("Work before {time.date(start)} is set aside.")
   }
 

@@ -47,7 +47,7 @@ spec fn is_sound(finding: Finding, known: Survey) -> Bool {
 
 spec fn has_standing(known: Survey, id: SkillId, standing: Standing) -> Bool {
   known.skills.get(id) is some(skill)
-    and standing_of(skill, known.past, known.period.since, known.look_size) == standing
+    and standing_of(skill, known.past, known.cutoffs.since, known.look_size) == standing
 }
 
 spec fn is_behind_a_mistake(known: Survey, id: SkillId) -> Bool {
@@ -218,7 +218,7 @@ fn suspects(known: Survey) -> List<Finding> {
     prove (explains > 0) == is_behind_a_mistake(known, id)
     if explains == 0 { continue }
 
-    assessed = assess(skill, known.past, known.period.since, known.look_size)
+    assessed = assess(skill, known.past, known.cutoffs.since, known.look_size)
     findings.push(Finding {
       id,
       name: skill.name,

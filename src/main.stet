@@ -14,7 +14,7 @@ import ./assessment { LookSize }
 import ./brief
 import ./curriculum { Curriculum }
 import ./gather { gather }
-import ./period { Period }
+import ./cutoffs { Cutoffs }
 import ./practice { Practice }
 import ./service { ServiceFailure }
 import ./survey { Survey }
@@ -34,7 +34,7 @@ Options is cli.Cli { student as "STUDENT", from as "--from DATE" }
 
 type Student = Text where not it.is_empty(), "can't be empty"
 
-// A century keeps the period's start a printable date.
+// A century keeps the recent period's start a printable date.
 pub type Days = Int where 1 <= it <= 36_500
 
 // By itself, cli only gives the range for a value that it can read as a number, and never gives a
@@ -74,10 +74,10 @@ fn curriculum_client() -> web.Client {
 fn gather_in_time(
   source: Practice,
   course: Curriculum,
-  period: Period,
+  cutoffs: Cutoffs,
   look_size: LookSize,
 ) -> Survey {
-  tasks.limit_waits(1m * max_minutes, () => gather(source, course, period, look_size) catch e {
+  tasks.limit_waits(1m * max_minutes, () => gather(source, course, cutoffs, look_size) catch e {
     if not tasks.is_canceled() { fail e }
     fail ServiceFailure { message: "gave up after {max_minutes} minutes: {e.message}" }
   })
@@ -95,8 +95,8 @@ fn main() -> u8 {
     return io.report(2, "lesson-brief: {e}")
   }
 
-  period = Period(Clock.now(), 24h * options.days, options.from)
-  known = gather_in_time(source, course, period, options.evidence) catch e {
+  cutoffs = Cutoffs(Clock.now(), 24h * options.days, options.from)
+  known = gather_in_time(source, course, cutoffs, options.evidence) catch e {
     return io.report(1, "lesson-brief: {system.unquoted_line(e.message)}")
   }
 

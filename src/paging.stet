@@ -2,13 +2,13 @@
 import ./assessment { LookSize, is_settled, needs_older_attempts, settled_is_final }
 import ./attempts { ExerciseId }
 import ./history
-import ./period { Period }
+import ./cutoffs { Cutoffs }
 import ./practice { Feed, Practice }
 import ./skills { Skill, SkillId }
 
-pub fn read_recent_work(source: Practice, period: Period) -> Feed {
-  var feed = Feed(period.future_after, period.fresh_start)
-  feed.read_while(source, past => not past.has_recent_work(period.since))
+pub fn read_recent_work(source: Practice, cutoffs: Cutoffs) -> Feed {
+  var feed = Feed(cutoffs.future_after, cutoffs.fresh_start)
+  feed.read_while(source, past => not past.has_recent_work(cutoffs.since))
   feed
 }
 
@@ -17,16 +17,16 @@ pub fn read_older_work(
   edit feed: Feed,
   source: Practice,
   skills: Map<SkillId, Skill>,
-  period: Period,
+  cutoffs: Cutoffs,
   look_size: LookSize,
   attempted: Set<ExerciseId>,
 ) {
-  proved require feed.is_finished() or feed.past.has_recent_work(period.since)
+  proved require feed.is_finished() or feed.past.has_recent_work(cutoffs.since)
 
   // The order matters. `page_back` is done with a skill once the attempted list shows that there's
   // nothing more to find, so any work that the list lacks has to have been read by then.
-  cover_list_lag(edit feed, source, skills, period, attempted)
-  page_back(edit feed, source, skills, period, look_size, attempted)
+  cover_list_lag(edit feed, source, skills, cutoffs, attempted)
+  page_back(edit feed, source, skills, cutoffs, look_size, attempted)
 }
 
 // An exercise from just before the recent period mustn't be suggested, though it may not have
@@ -35,30 +35,30 @@ fn cover_list_lag(
   edit feed: Feed,
   source: Practice,
   skills: Map<SkillId, Skill>,
-  period: Period,
+  cutoffs: Cutoffs,
   attempted: Set<ExerciseId>,
 ) {
-  proved require feed.is_finished() or feed.past.has_recent_work(period.since)
+  proved require feed.is_finished() or feed.past.has_recent_work(cutoffs.since)
   claim if succeeds {
-    feed.past.recent(period.since) == (old feed.past).recent(period.since)
+    feed.past.recent(cutoffs.since) == (old feed.past).recent(cutoffs.since)
   }
 
   claim if succeeds and may_suggest(skills, attempted) {
-    feed.is_finished() or feed.past.has_attempts_since(period.listed_before)
+    feed.is_finished() or feed.past.has_attempts_since(cutoffs.listed_before)
   }
 
   // No page is fetched if there's nothing to suggest, or if this work was read as recent.
   claim if not may_suggest(skills, attempted) { practice.Pager.read never called }
-  claim if period.listed_before == period.since
-      and ((old feed.past).fresh_start else period.since) <= period.since {
+  claim if cutoffs.listed_before == cutoffs.since
+      and ((old feed.past).fresh_start else cutoffs.since) <= cutoffs.since {
     practice.Pager.read never called
   }
 
   if not may_suggest(skills, attempted) { return }
 
-  feed.read_while(source, past => not past.has_attempts_since(period.listed_before))
-  proof if (old feed.past).has_recent_work(period.since) {
-    history.recent_work_is_final(old feed.past, feed.past, period.since)
+  feed.read_while(source, past => not past.has_attempts_since(cutoffs.listed_before))
+  proof if (old feed.past).has_recent_work(cutoffs.since) {
+    history.recent_work_is_final(old feed.past, feed.past, cutoffs.since)
   }
 }
 
@@ -75,21 +75,21 @@ fn page_back(
   edit feed: Feed,
   source: Practice,
   skills: Map<SkillId, Skill>,
-  period: Period,
+  cutoffs: Cutoffs,
   look_size: LookSize,
   attempted: Set<ExerciseId>,
 ) {
-  proved require feed.is_finished() or feed.past.has_recent_work(period.since)
+  proved require feed.is_finished() or feed.past.has_recent_work(cutoffs.since)
   proved require if may_suggest(skills, attempted) {
-    feed.is_finished() or feed.past.has_attempts_since(period.listed_before)
+    feed.is_finished() or feed.past.has_attempts_since(cutoffs.listed_before)
   }
 
   claim if succeeds {
-    has_enough(feed, skills.values(), period, look_size, attempted)
+    has_enough(feed, skills.values(), cutoffs, look_size, attempted)
   }
 
   claim if succeeds {
-    feed.past.recent(period.since) == (old feed.past).recent(period.since)
+    feed.past.recent(cutoffs.since) == (old feed.past).recent(cutoffs.since)
   }
 
   claim if succeeds { feed.past.continues(old feed.past) }
@@ -100,8 +100,8 @@ fn page_back(
   claim before practice.Pager.read(_, _) { last needs_older_attempts returned true }
 
   for at in 0..skills.size {
-    invariant has_enough(feed, skills.values()[..at], period, look_size, attempted)
-    invariant feed.past.recent(period.since) == (old feed.past).recent(period.since)
+    invariant has_enough(feed, skills.values()[..at], cutoffs, look_size, attempted)
+    invariant feed.past.recent(cutoffs.since) == (old feed.past).recent(cutoffs.since)
     invariant feed.past.continues(old feed.past)
     invariant if (old feed).is_finished() { feed.is_finished() }
 
@@ -109,22 +109,22 @@ fn page_back(
     skill = skills.value_at(at)
     feed.read_while(
       source,
-      past => needs_older_attempts(skill, past, period.since, look_size, attempted),
+      past => needs_older_attempts(skill, past, cutoffs.since, look_size, attempted),
     )
 
     proof history.continuing_twice(old feed.past, before, feed.past)
-    proof if before.has_recent_work(period.since) {
-      history.recent_work_is_final(before, feed.past, period.since)
+    proof if before.has_recent_work(cutoffs.since) {
+      history.recent_work_is_final(before, feed.past, cutoffs.since)
     }
 
     // Reading on for this skill doesn't unsettle the earlier ones.
     prove every earlier in skills.values()[..at] {
-      if not feed.is_finished() and feed.past.is_old_work_in(attempted, period.listed_before) {
-        is_settled(earlier, feed.past, period.since, look_size, attempted)
+      if not feed.is_finished() and feed.past.is_old_work_in(attempted, cutoffs.listed_before) {
+        is_settled(earlier, feed.past, cutoffs.since, look_size, attempted)
       }
     } by {
       settled_is_final(
-        earlier, before, feed.past, period.since, look_size, attempted, period.listed_before,
+        earlier, before, feed.past, cutoffs.since, look_size, attempted, cutoffs.listed_before,
       )
     }
   }
@@ -135,15 +135,15 @@ fn page_back(
 spec fn has_enough(
   feed: Feed,
   skills: [Skill],
-  period: Period,
+  cutoffs: Cutoffs,
   look_size: Int,
   attempted: Set<ExerciseId>,
 ) -> Bool {
   feed.is_finished()
-    or (feed.past.has_recent_work(period.since)
-      and if feed.past.is_old_work_in(attempted, period.listed_before) {
+    or (feed.past.has_recent_work(cutoffs.since)
+      and if feed.past.is_old_work_in(attempted, cutoffs.listed_before) {
         every skill in skills {
-          is_settled(skill, feed.past, period.since, look_size, attempted)
+          is_settled(skill, feed.past, cutoffs.since, look_size, attempted)
         }
       })
 }

@@ -1,7 +1,7 @@
 // Short ways to write the tests' data.
 import ./attempts { Attempt, Grade }
 import ./history { History }
-import ./period { Period }
+import ./cutoffs { Cutoffs }
 import ./skills { Exercise, Skill, SkillId }
 import ./survey { Survey, Work }
 
@@ -42,14 +42,14 @@ pub fn skill_of(id: Str, prerequisites: [SkillId] = [], count: Size = 6) -> Skil
 // Here an exercise's only skill is the first letter of its id.
 pub fn survey_of(map: [Skill], newest_first: [Attempt]) -> Survey {
   past = history_of(newest_first)
-  period = Period(now(), days(14))
-  recent = past.recent(period.since).map(evidence => Work {
+  cutoffs = Cutoffs(now(), days(14))
+  recent = past.recent(cutoffs.since).map(evidence => Work {
     exercise: exercise_on(evidence.exercise, [evidence.exercise.first_bytes(1)]),
     evidence,
   })
 
   Survey {
-    period,
+    cutoffs,
     look_size: 10,
     attempted: past.seen,
     past,

@@ -5,7 +5,7 @@ import graph
 import ./assessment { LookSize }
 import ./attempts { ExerciseId }
 import ./history { Evidence, History }
-import ./period { Period }
+import ./cutoffs { Cutoffs }
 import ./skills { Exercise, Skill, SkillId, has_all_prerequisites }
 
 // An exercise, and how it went.
@@ -14,7 +14,7 @@ pub data Work { exercise: Exercise, evidence: Evidence }
 pub fn Work.is_mistake(self) -> Bool { @evidence.outcome == :missed }
 
 pub data Survey {
-  period: Period,
+  cutoffs: Cutoffs,
   look_size: LookSize,
   past: History,
   attempted: Set<ExerciseId>,   // the full list, however far back `past` goes

@@ -1,4 +1,4 @@
-// The stretch of a student's past that a brief is about.
+// The times that decide how an attempt is treated, which come from the clock and the options.
 import time
 
 // The attempted list may lack any work since the day this long ago.
@@ -7,15 +7,15 @@ const max_list_lag = 24h * 14
 // Clocks differ a little, so a try is only called "in the future" if it's further ahead than this.
 const max_clock_lead = 24h
 
-pub data Period {
+pub data Cutoffs {
   since: Moment,          // when the recent work begins
-  fresh_start: Moment?,   // the attempts before this are set aside
+  fresh_start: Moment?,   // the tries before this are set aside
   is_shortened: Bool,     // whether the fresh start made the recent work begin later
   listed_before: Moment,  // the attempted list may lag behind the work since this
   future_after: Moment,   // the tries after this are in the future
 }
 
-pub fn Period.new(now: Moment, length: Duration, from: time.Date? = none) -> Period {
+pub fn Cutoffs.new(now: Moment, length: Duration, from: time.Date? = none) -> Cutoffs {
   // The brief prints only a day, so all of that day has to be recent.
   claim result.since == time.date(result.since).start_of_day()
 
@@ -35,7 +35,7 @@ pub fn Period.new(now: Moment, length: Duration, from: time.Date? = none) -> Per
   fresh_start = from?.start_of_day()
   usual = time.date(now - length).start_of_day()
   since = max(usual, fresh_start else usual)
-  Period {
+  Cutoffs {
     since,
     fresh_start,
     is_shortened: since > usual,

@@ -1,5 +1,6 @@
 // The part of a student's past that has been read, with one piece of evidence for each exercise.
 import ./attempts { Attempt, ExerciseId, Outcome }
+import ./cutoffs { Cutoffs }
 
 // An exercise's last sitting is its latest graded try, and the tries up to this long before it.
 pub const sitting = 12h
@@ -87,8 +88,8 @@ pub spec fn is_newest_first(pieces: [Evidence]) -> Bool {
 
 pub data OutOfOrder {}
 
-pub fn History.new(future_after: Moment, fresh_start: Moment? = none) -> History {
-  History { future_after, fresh_start }
+pub fn History.new(cutoffs: Cutoffs) -> History {
+  History { fresh_start: cutoffs.fresh_start, future_after: cutoffs.future_after }
 }
 
 fn History.sets_aside(self, time: Moment) -> Bool { @fresh_start is some(start) and time < start }

@@ -7,7 +7,7 @@ import ./practice { Feed, Practice }
 import ./skills { Skill, SkillId }
 
 pub fn read_recent_work(source: Practice, cutoffs: Cutoffs) -> Feed {
-  var feed = Feed(cutoffs.future_after, cutoffs.fresh_start)
+  var feed = Feed(cutoffs)
   feed.read_while(source, past => not past.has_recent_work(cutoffs.since))
   feed
 }

@@ -2,6 +2,7 @@
 import json { Json }
 import web
 import ./attempts { Attempt, ExerciseId }
+import ./cutoffs { Cutoffs }
 import ./history { History }
 import ./service { ServiceFailure }
 
@@ -58,8 +59,8 @@ pub fn Practice.attempted(self) -> Set<ExerciseId> {
 // The student's attempts, which are read from the newest back, and only as far as is needed.
 pub type Feed { pub readonly past: History, pager: Pager }
 
-pub fn Feed.new(future_after: Moment, fresh_start: Moment? = none) -> Feed {
-  Feed { past: History(future_after, fresh_start), pager: Pager { list: "attempts" } }
+pub fn Feed.new(cutoffs: Cutoffs) -> Feed {
+  Feed { past: History(cutoffs), pager: Pager { list: "attempts" } }
 }
 
 pub spec fn Feed.is_finished(self) -> Bool { not @pager.has_more }

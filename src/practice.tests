@@ -1,4 +1,4 @@
-import ./samples { days, history_of, now, tried }
+import ./samples { days, history_of, tried, usual_cutoffs }
 
 fn ann() -> Practice {
   Practice { api: service.client("https://practice.example", none), student: "ann" }
@@ -38,7 +38,8 @@ test "pages that go round in a circle are refused" {
 }
 
 test "attempts are read only while they're needed, and reading can resume" {
-  var http = serving([page_of("a", 20), page_of("b", 19), page_of("c", 18)]), feed = Feed(now())
+  var http = serving([page_of("a", 20), page_of("b", 19), page_of("c", 18)])
+  var feed = Feed(usual_cutoffs())
   with Http = edit http {
     feed.read_while(ann(), past => not past.seen.has("a"))
     feed.read_while(ann(), past => not past.seen.has("b"))
@@ -49,7 +50,7 @@ test "attempts are read only while they're needed, and reading can resume" {
 }
 
 test "attempts that get newer are refused" {
-  var feed = Feed(now())
+  var feed = Feed(usual_cutoffs())
   with Http = serving([page_of("a", 19), page_of("b", 20)]) {
     expect feed.read_while(ann(), _ => true) fails ServiceFailure {
       message: "can't get the attempts of ann from the practice service: they aren't listed newest first",
@@ -91,7 +92,7 @@ test "of all the ways to spoil a field, only a null or missing answer is taken, 
   field = each(Field.all)
   value: Str? = each(none, "null", "-1", "true", "[]", `{}`)
   grade = each(attempts.Grade.all)
-  var feed = Feed(now())
+  var feed = Feed(usual_cutoffs())
   with Http = serving([page_with(field, value, grade)]) {
     if field == :answer and (value is none or value == "null") {
       feed.read_while(ann(), _ => true)

@@ -19,8 +19,11 @@ pub fn tried(exercise: Str, ago: Duration, grade: Grade, hints: Size = 0) -> Att
   Attempt { exercise, at: now() - ago, answer: "{grade} answer", grade, hints }
 }
 
+// These are for a run with no options.
+pub fn usual_cutoffs() -> Cutoffs { Cutoffs(now(), days(14)) }
+
 pub fn history_of(newest_first: [Attempt], fresh_start: Moment? = none) -> History {
-  var past = History(now() + 24h, fresh_start)
+  var past = History(Cutoffs { ..usual_cutoffs(), fresh_start })
   for attempt in newest_first {
     past.add(attempt) catch _ { panic("the sample is out of order") }
   }
@@ -42,7 +45,7 @@ pub fn skill_of(id: Str, prerequisites: [SkillId] = [], count: Size = 6) -> Skil
 // Here an exercise's only skill is the first letter of its id.
 pub fn survey_of(map: [Skill], newest_first: [Attempt]) -> Survey {
   past = history_of(newest_first)
-  cutoffs = Cutoffs(now(), days(14))
+  cutoffs = usual_cutoffs()
   recent = past.recent(cutoffs.since).map(evidence => Work {
     exercise: exercise_on(evidence.exercise, [evidence.exercise.first_bytes(1)]),
     evidence,

@@ -49,25 +49,10 @@ fn report_usage(e: cli.Error) -> u8 {
   cli.report(cli.invalid("lesson-brief", message))
 }
 
-fn practice_client() -> web.Client {
-  url = settings.url("PRACTICE_URL") else fail error.bad_request("PRACTICE_URL isn't set")
-  auth = if settings.has("PRACTICE_TOKEN") {
-    web.bearer_from_env("PRACTICE_TOKEN", url)
-  } else {
-    none
-  }
-
-  service.client(url, auth)
-}
-
-fn curriculum_client() -> web.Client {
-  url = settings.url("CURRICULUM_URL") else fail error.bad_request("CURRICULUM_URL isn't set")
-  auth = if settings.has("CURRICULUM_TOKEN") {
-    web.bearer_from_env("CURRICULUM_TOKEN", url)
-  } else {
-    none
-  }
-
+// The token is tied to this address, so it can't be sent to the other service.
+fn client_from(url_setting: Literal, token_setting: Literal) -> web.Client {
+  url = settings.url(url_setting) else fail error.bad_request("{url_setting} isn't set")
+  auth = if settings.has(token_setting) { web.bearer_from_env(token_setting, url) } else { none }
   service.client(url, auth)
 }
 
@@ -89,8 +74,8 @@ fn main() -> u8 {
 
   options = cli.read<Options>("lesson-brief") catch e { return report_usage(e) }
   (source, course) = (
-    Practice { api: practice_client(), student: options.student },
-    Curriculum { api: curriculum_client() },
+    Practice { api: client_from("PRACTICE_URL", "PRACTICE_TOKEN"), student: options.student },
+    Curriculum { api: client_from("CURRICULUM_URL", "CURRICULUM_TOKEN") },
   ) catch e {
     return io.report(2, "lesson-brief: {e}")
   }

@@ -9,7 +9,10 @@ pub const min_exercises = 3
 const pass_percent = 60
 
 // How many exercises a second look makes up.
-pub type LookSize = Int where 3 <= it <= 50
+pub type LookSize = Int where min_look_size <= it <= max_look_size
+
+pub const min_look_size = 3
+pub const max_look_size = 50
 
 // A cleared skill seemed weak at first, but is solid on a second look.
 pub type Standing = untested | weak | cleared | solid

@@ -10,7 +10,7 @@ import system
 import tasks
 import time
 import web
-import ./assessment { LookSize }
+import ./assessment { LookSize, max_look_size, min_look_size }
 import ./brief
 import ./curriculum { Curriculum }
 import ./gather { gather }
@@ -41,7 +41,7 @@ pub type Days = Int where 1 <= it <= 36_500
 // date's form.
 fn report_usage(e: cli.Error) -> u8 {
   message: LogLine = match "{e.name}" {
-    "--evidence" => "--evidence must be a whole number from 3 to 50"
+    "--evidence" => "--evidence must be a whole number from {min_look_size} to {max_look_size}"
     "--from" => "--from must be a real day, written as YYYY-MM-DD"
     else => return cli.report(e)
   }

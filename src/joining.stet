@@ -13,6 +13,9 @@ pub data Joined {
 
 pub fn join(course: Curriculum, pieces: [Evidence]) -> Joined {
   proved require has_each_exercise_once(pieces)
+  claim if succeeds {
+    Curriculum.exercises never failed and Curriculum.skills never failed
+  }
 
   (recent, unmapped) = look_up(course, pieces)
   var skills = skills_behind_mistakes(course, recent)

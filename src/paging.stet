@@ -7,6 +7,17 @@ import ./practice { Feed, Practice }
 import ./skills { Skill, SkillId }
 
 pub fn read_recent_work(source: Practice, cutoffs: Cutoffs) -> Feed {
+  claim if succeeds {
+    result.is_finished() or result.past.has_recent_work(cutoffs.since)
+  }
+
+  claim if succeeds {
+    result.past.fresh_start == cutoffs.fresh_start
+      and result.past.future_after == cutoffs.future_after
+  }
+
+  claim if succeeds { practice.Pager.read never failed }
+
   var feed = Feed(cutoffs)
   feed.read_while(source, past => not past.has_recent_work(cutoffs.since))
   feed
@@ -22,6 +33,25 @@ pub fn read_older_work(
   attempted: Set<ExerciseId>,
 ) {
   proved require feed.is_finished() or feed.past.has_recent_work(cutoffs.since)
+
+  claim if succeeds {
+    has_enough(feed, skills.values(), cutoffs, look_size, attempted)
+  }
+
+  claim if succeeds and may_suggest(skills, attempted) {
+    feed.is_finished() or feed.past.has_attempts_since(cutoffs.listed_before)
+  }
+
+  claim if succeeds {
+    feed.past.recent(cutoffs.since) == (old feed.past).recent(cutoffs.since)
+  }
+
+  claim if succeeds {
+    feed.past.fresh_start == (old feed.past).fresh_start
+      and feed.past.future_after == (old feed.past).future_after
+  }
+
+  claim if succeeds { practice.Pager.read never failed }
 
   // The order matters. `page_back` is done with a skill once the attempted list shows that there's
   // nothing more to find, so any work that the list lacks has to have been read by then.

@@ -1,9 +1,9 @@
 // Asks the two services for what a brief needs, and joins their answers.
 import ./assessment { LookSize, is_settled }
 import ./curriculum { Curriculum }
+import ./cutoffs { Cutoffs }
 import ./joining { Joined, accounts_for, is_listed }
 import ./paging { may_suggest }
-import ./cutoffs { Cutoffs }
 import ./practice { Practice }
 import ./survey { Survey }
 

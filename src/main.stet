@@ -13,8 +13,8 @@ import web
 import ./assessment { LookSize, max_look_size, min_look_size }
 import ./brief
 import ./curriculum { Curriculum }
-import ./gather { gather }
 import ./cutoffs { Cutoffs }
+import ./gather { gather }
 import ./practice { Practice }
 import ./service { ServiceFailure }
 import ./survey { Survey }

@@ -1,8 +1,8 @@
 // Decides how far back the student's attempts are read.
 import ./assessment { LookSize, is_settled, needs_older_attempts, settled_is_final }
 import ./attempts { ExerciseId }
-import ./history
 import ./cutoffs { Cutoffs }
+import ./history
 import ./practice { Feed, Practice }
 import ./skills { Skill, SkillId }
 

@@ -1,7 +1,7 @@
 // Short ways to write the tests' data.
 import ./attempts { Attempt, Grade }
-import ./history { History }
 import ./cutoffs { Cutoffs }
+import ./history { History }
 import ./skills { Exercise, Skill, SkillId }
 import ./survey { Survey, Work }
 

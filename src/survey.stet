@@ -4,8 +4,8 @@ part proofs/survey
 import graph
 import ./assessment { LookSize }
 import ./attempts { ExerciseId }
-import ./history { Evidence, History }
 import ./cutoffs { Cutoffs }
+import ./history { Evidence, History }
 import ./skills { Exercise, Skill, SkillId, has_all_prerequisites }
 
 // An exercise, and how it went.

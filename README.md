@@ -100,8 +100,10 @@ one, which counts by its grade:
 ## What's proved, and what's only tested
 The proofs start from the data that the command has taken in, and end at its verdicts. Within those
 bounds, these are proved:
-- Exercises and skills are judged as "How it judges" says, including the second look. Work that's set
-  aside, left out or dated in the future is never evidence for a skill.
+- An exercise counts once, by the worst try of its last sitting and by its latest regrade. A hint in
+  that sitting lowers a right answer's credit, though the figure of 50% is only tested.
+- Work that's set aside, left out or dated in the future is never evidence for a skill.
+- A skill is untested, weak or cleared exactly as "How it judges" says.
 - The likely gaps are exactly the skills described there, however long the chain of prerequisites.
 - No exercise that's chosen to check a skill is on the attempted list.
 - The command stops reading attempts only when older ones couldn't change any verdict. This assumes
